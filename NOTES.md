@@ -1,0 +1,19 @@
+# Notes
+
+## Open questions
+- SPEC.md doesn't say how vowel classes are given. Here they're a small text file, and the Turkish
+  ones are built in.
+- "Individually readable" is taken to mean that a packed poem is a file of its own, which needs the
+  model and no other poem.
+- Should endings that differ in a consonant, such as -da and -ta, be one piece too? SPEC.md names
+  only vowel harmony, so they're two.
+
+## Rules that always hold
+1. Every poem comes back byte for byte, with its line breaks, its dotted and dotless letters, and
+   its words that break harmony.
+2. Any poem can be packed with any model, however unfamiliar its words are.
+3. Endings that differ only by vowel harmony are one piece.
+4. A split is kept only when it lowers the estimated size of the vocabulary and the text together.
+5. A packed poem can be read with the model alone.
+6. A damaged file, or the wrong model, is refused, and doesn't give a wrong poem.
+7. A command never writes over one of its inputs, and one that fails leaves no half-written file.
