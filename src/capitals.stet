@@ -1,0 +1,99 @@
+// Replaces capitals with small letters and marks, so that Gül, GÜL and gül are one word. The pairs
+// are the Turkish ones: I goes with ı, and İ with i.
+import ./symbols { Symbol, ends_word, first_mark, of_char }
+
+pub const one_capital: Symbol = first_mark       // The next letter is a capital.
+pub const all_capitals: Symbol = first_mark + 1  // The rest of the word is in capitals,
+pub const no_capitals: Symbol = first_mark + 2   // unless this comes first.
+
+// What the marks so far say about the next letter.
+type Mode = small | one | all
+
+pub fn fold(text: [Symbol]) -> List<Symbol> {
+  proved require every symbol in text { symbol < first_mark }
+
+  claim unfolded(result) == text
+
+  // That leaves A to Z free to name the vowel classes.
+  claim every symbol in result { symbol is not 0x41..=0x5a }
+
+  var folded = List<Symbol>(), mode = Mode.small
+  for at, symbol in text {
+    invariant unfolded(folded) == text[..at] and mode == mode_after(folded) and mode != :one
+
+    if mark_before(symbol, text.get(at + 1), mode) is some(mark) {
+      folded.push(mark)
+      mode = mode.after(mark)
+    }
+
+    small = to_small(symbol)
+    folded.push(small)
+    mode = mode.after(small)
+  }
+
+  folded
+}
+
+pub fn unfold(folded: [Symbol]) -> List<Symbol> {
+  claim result == unfolded(folded)
+  claim every symbol in result { symbol < first_mark }
+
+  var text = List<Symbol>(), mode = Mode.small
+  for at, symbol in folded {
+    invariant text == unfolded(folded[..at]) and mode == mode_after(folded[..at])
+
+    if symbol < first_mark {
+      text.push(if mode == :small { symbol } else { to_capital(symbol) })
+    }
+
+    mode = mode.after(symbol)
+  }
+
+  text
+}
+
+fn mark_before(symbol: Symbol, next: Symbol?, mode: Mode) -> Symbol? {
+  if mode == :all {
+    return if to_capital(symbol) != symbol { no_capitals } else { none }
+  }
+
+  if not is_capital(symbol) { return none }
+  if next is some(following) and is_capital(following) { all_capitals } else { one_capital }
+}
+
+fn Mode.after(self, symbol: Symbol) -> Mode {
+  if symbol == one_capital { return :one }
+  if symbol == all_capitals or (self == :all and not ends_word(symbol)) { :all } else { :small }
+}
+
+pub fn is_capital(symbol: Symbol) -> Bool { to_small(symbol) != symbol }
+
+// Knows the letters of Turkish and of Latin-1, and leaves any other symbol as it is.
+fn to_small(symbol: Symbol) -> Symbol {
+  claim result == symbol or to_capital(result) == symbol
+
+  if symbol == of_char('I') { return of_char('ı') }
+  if symbol == of_char('İ') { return of_char('i') }
+  if symbol == of_char('Ğ') or symbol == of_char('Ş') { return symbol + 1 }
+  if symbol is 0x41..=0x5a | 0xc0..=0xd6 | 0xd8..=0xde { symbol + 0x20 } else { symbol }
+}
+
+fn to_capital(symbol: Symbol) -> Symbol {
+  if symbol == of_char('ı') { return of_char('I') }
+  if symbol == of_char('i') { return of_char('İ') }
+  if symbol == of_char('ğ') or symbol == of_char('ş') { return symbol - 1 }
+  if symbol is 0x61..=0x7a | 0xe0..=0xf6 | 0xf8..=0xfe { symbol - 0x20 } else { symbol }
+}
+
+// The text that a list of small letters and marks stands for.
+pub spec fn unfolded(folded: [Symbol]) -> [Symbol] {
+  last = folded.last() else return []
+  before = folded[..folded.size - 1]
+  if last >= first_mark { return unfolded(before) }
+  unfolded(before) + [if mode_after(before) == :small { last } else { to_capital(last) }]
+}
+
+spec fn mode_after(folded: [Symbol]) -> Mode {
+  last = folded.last() else return :small
+  mode_after(folded[..folded.size - 1]).after(last)
+}
