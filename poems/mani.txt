@@ -1,0 +1,4 @@
+Şu dağlar olmasaydı,
+Çiçeği solmasaydı.
+Ölüm Allah'ın emri,
+Ayrılık olmasaydı.

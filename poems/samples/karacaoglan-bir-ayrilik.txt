@@ -1,0 +1,9 @@
+Vara vara vardım ol kara taşa,
+Hasret ettin beni kavim kardaşa.
+Sebep ne gözden akan kanlı yaşa?
+Bir ayrılık, bir yoksulluk, bir ölüm.
+
+Nice sultanları tahttan indirdi,
+Nicesinin gül benzini soldurdu,
+Nicelerin gelmez yola gönderdi
+Bir ayrılık, bir yoksulluk, bir ölüm.
