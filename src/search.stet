@@ -1,0 +1,124 @@
+// Searches for the splits of a set of words that give the lowest estimated size.
+//
+// Every word starts whole. Two kinds of move then propose splits, going by rough costs, and
+// `Estimate.apply_if_lower` decides which are kept. The result is a local minimum.
+import ./estimate { Change, Cost, Estimate, listing_cost, n_log_n, piece_cost }
+import ./symbols { Symbol }
+import ./tokens { max_token_size }
+import ./vocabulary { PieceId, Role, Vocabulary, role_at }
+
+// The search ends with the first round that saves no more than one part in this many.
+const convergence = 2000
+
+pub data Word { symbols: List<Symbol>, count: Int, pieces: List<PieceId> }
+
+pub type Search {
+  pub readonly vocabulary: Vocabulary,  // This also has pieces that were tried and aren't in use.
+  pub readonly estimate: Estimate,
+  pub readonly words: List<Word>,
+}
+
+// `counts` says how often each word appears. `words` has them in the same order.
+pub fn Search.new(counts: Map<List<Symbol>, Int>) -> Search {
+  var search = Search { vocabulary: Vocabulary(), estimate: Estimate(), words: [] }
+  for _ in 0..vocabulary.blank_count { search.estimate.add_piece(0) }
+  for word, count in counts {
+    piece = search.intern(:stem, word)
+    search.estimate.apply(Change { piece, uses: count })
+    search.words.push(Word { symbols: word, count, pieces: [piece] })
+  }
+
+  search
+}
+
+pub fn Search.run(edit self) {
+  claim improves(old self, self)
+
+  loop {
+    invariant improves(old self, self)
+
+    before = @estimate.total()
+    for word in 0..@words.size {
+      invariant improves(old self, self)
+
+      @resplit(word)
+    }
+
+    if before - @estimate.total() <= before / convergence { return }
+  }
+}
+
+// No word's split has changed, unless the estimate is lower for it.
+spec fn improves(before: Search, after: Search) -> Bool {
+  after.estimate.total() < before.estimate.total()
+    or (after.estimate.total() == before.estimate.total() and after.words == before.words)
+}
+
+// Tries the cheapest split of one word, given how all the others are split.
+fn Search.resplit(edit self, index: Int) {
+  claim improves(old self, self)
+
+  word = @words[index]
+  starts = @cheapest_starts(word)
+  var pieces = List<PieceId>(), end = word.symbols.size
+  while end > 0 {
+    invariant @words == old @words and @estimate.total() == (old @estimate).total()
+
+    start = starts[end]
+    pieces.push(@intern(role_at(start), word.symbols[start..end]))
+    end = start
+  }
+
+  pieces.reverse()
+  if pieces == word.pieces { return }
+
+  changes = word.pieces.map(piece => Change { piece, uses: -word.count })
+    + pieces.map(piece => Change { piece, uses: word.count })
+  if @estimate.apply_if_lower(changes) { @words[index].pieces = pieces }
+}
+
+// For each prefix of the word, finds where the last piece of its cheapest split starts.
+fn Search.cheapest_starts(self, word: Word) -> [Int; max_token_size + 1] {
+  var costs = [Int.max_value(); max_token_size + 1], starts = [0; max_token_size + 1]
+  costs[0] = 0
+  growth = @growth(word.count)
+  for start in 0..word.symbols.size {
+    rest = word.symbols[start..]
+
+    // How often other words use the piece of each size that starts here.
+    var other_uses = [0; max_token_size + 1]
+    @vocabulary.each_prefix(role_at(start), rest, (piece, size) => {
+      other_uses[size] = @uses(piece) - word.count * word.pieces.count(own => own == piece)
+    })
+
+    for size in 1..=rest.size {
+      cost = costs[start] + growth + added_cost(size, other_uses[size], word.count)
+      if cost < costs[start + size] {
+        costs[start + size] = cost
+        starts[start + size] = start
+      }
+    }
+  }
+
+  starts
+}
+
+// What `more` uses add to the cost of a piece with `size` symbols, which has `uses` already.
+fn added_cost(size: Int, uses: Int, more: Int) -> Cost {
+  piece_cost(listing_cost(size), uses + more) - piece_cost(listing_cost(size), uses)
+}
+
+// What it costs to make the text longer by `more` pieces, whichever they are.
+fn Search.growth(self, more: Int) -> Cost {
+  n_log_n(@estimate.uses + more) - n_log_n(@estimate.uses)
+}
+
+pub fn Search.uses(self, piece: PieceId) -> Int { @estimate.entries[piece].uses }
+
+fn Search.intern(edit self, role: Role, text: [Symbol]) -> PieceId {
+  claim @words == old @words and @estimate.total() == (old @estimate).total()
+
+  piece = @vocabulary.intern(role, text)
+  if piece == @estimate.entries.size { @estimate.add_piece(text.size) }
+  piece
+}

@@ -1,0 +1,88 @@
+import ./folding
+import ./vowel_classes
+
+fn search_of(text: Str) -> Search {
+  folded = folding.fold(text, vowel_classes.turkish())
+  var counts = Map<List<Symbol>, Int>()
+  for token in tokens.split(folded) {
+    if token.is_word { counts.increment(token.symbols) }
+  }
+
+  Search(counts)
+}
+
+fn learned_splits(text: Str) -> List<Text> {
+  var search = search_of(text)
+  search.run()
+  search.words.map(word => word.pieces.map(piece => search.spelling(piece)).join("-"))
+}
+
+fn Search.spelling(self, piece: PieceId) -> Text {
+  symbols.to_bytes(@vocabulary.pieces[piece].symbols).utf8_lossy()
+}
+
+// The size in bits, worked out from the words' splits alone.
+fn Search.plain_bits(self) -> F64 {
+  var uses = Map<PieceId, Int>(), bits = 0.0
+  for word in @words {
+    for piece in word.pieces { uses.get_or_insert(piece, 0) += word.count }
+  }
+
+  total = uses.values().sum()
+  for piece, count in uses {
+    bits += F64(listing_cost(@vocabulary.pieces[piece].symbols.size)) / 1024.0
+    bits += F64(count) * (F64(total) / F64(count)).log2()
+  }
+
+  bits
+}
+
+test "one suffix serves both sides of the harmony" {
+  splits = learned_splits("çiçek çiçekler yaprak yapraklar deniz denizler bulut bulutlar")
+  expect splits.filter(split => split.has('-'))
+    == ["çiçAk-lAr", "yaprAk-lAr", "denIz-lAr", "bulIt-lAr"]
+}
+
+test "words with nothing in common stay whole" {
+  expect learned_splits("çiçek yaprak su") == ["çiçAk", "yaprAk", "su"]
+  expect learned_splits("") == []
+}
+
+type Stem = ev | okul | deniz | saat | kitap
+type Ending = ler | lar | de | da | im | um | ken
+type Repeats = Int where 1 <= it <= 9
+data Sample { stem: Stem, endings: List<Ending>, repeats: Repeats }
+
+fn text_of(samples: [Sample]) -> Text {
+  var text = ""
+  for sample in samples {
+    endings = sample.endings.map(ending => ending.name).join("")
+    text.add("{sample.stem.name}{endings} ".repeat(sample.repeats))
+  }
+
+  text
+}
+
+// Makes a move, and judges it without trusting the search's own counts.
+fn check_move(edit search: Search, move: fn(edit Search)) {
+  before = copy search
+  move(edit search)
+  if search.words != before.words { expect search.estimate.total() < before.estimate.total() }
+
+  // Each term of the estimate is rounded to the nearest unit.
+  rounding = F64(search.vocabulary.pieces.size) / 2.0
+  expect (search.plain_bits() * 1024.0 - F64(search.estimate.total())).abs() <= rounding
+  for word in search.words {
+    pieces = word.pieces.map(piece => search.vocabulary.pieces[piece])
+    expect pieces.flat_map(piece => piece.symbols) == word.symbols
+    expect pieces[0].role == :stem and pieces[1..].all(piece => piece.role == :suffix)
+  }
+}
+
+test "each move keeps the words, and an estimate that matches their splits" (
+  samples: List<Sample>,
+) {
+  var search = search_of(text_of(samples))
+  for word in 0..search.words.size { check_move(edit search, (edit state) => state.resplit(word)) }
+  check_move(edit search, (edit state) => state.run())
+}
