@@ -2,6 +2,8 @@
 //
 // Every word starts whole. Two kinds of move then propose splits, going by rough costs, and
 // `Estimate.apply_if_lower` decides which are kept. The result is a local minimum.
+part shared_parts
+
 import ./estimate { Change, Cost, Estimate, listing_cost, n_log_n, piece_cost }
 import ./symbols { Symbol }
 import ./tokens { max_token_size }
@@ -44,6 +46,8 @@ pub fn Search.run(edit self) {
       @resplit(word)
     }
 
+    @split_shared(:ending)
+    @split_shared(:beginning)
     if before - @estimate.total() <= before / convergence { return }
   }
 }

@@ -43,6 +43,26 @@ test "one suffix serves both sides of the harmony" {
     == ["çiçAk-lAr", "yaprAk-lAr", "denIz-lAr", "bulIt-lAr"]
 }
 
+test "a suffix is found even if no stem appears without it" {
+  splits = learned_splits("çiçeklerden yapraklardan denizlerden bulutlardan")
+  expect splits == ["çiçAk-lArdAn", "yaprAk-lArdAn", "denIz-lArdAn", "bulIt-lArdAn"]
+}
+
+test "a stem is found even if it never appears alone" {
+  splits = learned_splits("karanfiller karanfilim karanfilden")
+  expect splits == ["karAnfil-lAr", "karAnfil-Im", "karAnfil-dAn"]
+}
+
+test "a chain of suffixes is learned link by link" {
+  var text = ""
+  for stem in ["çiçek", "deniz", "şiir", "ev"] {
+    for ending in ["", "ler", "imiz", "den"] { text.add("{stem}{ending} ") }
+  }
+
+  splits = learned_splits(text + "yaprak yapraklarımızdan")
+  expect splits.last() == "yaprAk-lAr-ImIz-dAn"
+}
+
 test "words with nothing in common stay whole" {
   expect learned_splits("çiçek yaprak su") == ["çiçAk", "yaprAk", "su"]
   expect learned_splits("") == []
@@ -84,5 +104,15 @@ test "each move keeps the words, and an estimate that matches their splits" (
 ) {
   var search = search_of(text_of(samples))
   for word in 0..search.words.size { check_move(edit search, (edit state) => state.resplit(word)) }
+  for side in Side.all {
+    check_move(edit search, (edit state) => state.split_shared(side))
+  }
+
   check_move(edit search, (edit state) => state.run())
+}
+
+test "a piece can be both half of a cut and a candidate for one" {
+  var search = search_of("evler evlerler evlerlerler denizler denizlerler ler lerler lerlerler")
+  side = each(Side.all)
+  check_move(edit search, (edit state) => state.split_shared(side))
 }
