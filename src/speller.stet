@@ -1,0 +1,194 @@
+// Spells out a piece, coding each symbol from the two before it. It learns from the vocabulary, so
+// its counts take no room in a model file.
+import ./range_coder { Decoder, Encoder, Malformed, Share, Total }
+import ./symbols { Symbol, symbol_count }
+import ./tokens { max_token_size }
+import ./vocabulary { Piece, Role }
+
+// What can come next: the piece's end, a symbol of the alphabet, or any other symbol.
+const slot_count = 64
+const end_slot = 0
+const other_slot = 1
+const first_alphabet_slot = 2
+pub const max_alphabet_size = slot_count - first_alphabet_slot
+type Slot = Int where 0 <= it < slot_count
+
+// The last two slots. At the start of a piece, a number for its role stands in for them.
+const history_count = slot_count + Role.all.size
+type History = Int where 0 <= it < history_count
+pub type Context { before_last: History, last: History }
+
+pub fn Context.new(role: Role) -> Context {
+  Context { before_last: slot_count + Int(role), last: slot_count + Int(role) }
+}
+
+// How often each slot has come next. `kinds` is how many different ones have.
+type Counts { by_slot: [u32; slot_count] = [0; slot_count], total: Int = 0, kinds: Int = 0 }
+
+fn Counts.add(edit self, slot: Slot) {
+  if @by_slot[slot] == 0 { @kinds += 1 }
+  @by_slot[slot] += 1
+  @total += 1
+}
+
+// The weight that's left to a shorter context. It's greater where many things have come next.
+fn Counts.doubt(self) -> Int { 2 * @kinds + 1 }
+
+pub type Speller {
+  pub readonly alphabet: List<Symbol>,
+  slots: Map<Symbol, Slot>,
+  after_two: List<Counts>,
+  after_one: List<Counts>,
+  overall: Counts,
+}
+
+// The commonest symbols of the pieces.
+pub fn choose_alphabet(pieces: [Piece]) -> List<Symbol> {
+  var counts = Map<Symbol, Int>()
+  for piece in pieces {
+    for symbol in piece.symbols { counts.increment(symbol) }
+  }
+
+  var alphabet = counts.keys().sorted_by(symbol => (-counts[symbol], symbol))
+  alphabet.truncate(max_alphabet_size)
+  alphabet.sorted()
+}
+
+pub fn Speller.new(alphabet: [Symbol]) -> Speller {
+  require alphabet.size <= max_alphabet_size
+
+  var slots = Map<Symbol, Slot>()
+  for at, symbol in alphabet { slots[symbol] = first_alphabet_slot + at }
+  Speller {
+    alphabet,
+    slots,
+    after_two: List.filled(history_count * history_count, Counts {}),
+    after_one: List.filled(history_count, Counts {}),
+    overall: Counts {},
+  }
+}
+
+pub fn Speller.learn(edit self, piece: Piece) {
+  var context = Context(piece.role)
+  for symbol in piece.symbols {
+    @count(context, @slot(symbol))
+    context = @after(context, symbol)
+  }
+
+  @count(context, end_slot)
+}
+
+fn Speller.count(edit self, context: Context, slot: Slot) {
+  @after_two[context.pair()].add(slot)
+  @after_one[context.last].add(slot)
+  @overall.add(slot)
+}
+
+fn Context.pair(self) -> Int { @before_last * history_count + @last }
+
+pub fn Speller.after(self, context: Context, symbol: Symbol) -> Context {
+  Context { before_last: context.last, last: @slot(symbol) }
+}
+
+fn Speller.slot(self, symbol: Symbol) -> Slot { @slots.get(symbol) else other_slot }
+
+pub fn Speller.symbol_bits(self, context: Context, symbol: Symbol) -> F64 {
+  slot = @slot(symbol)
+  @mix(context).bits(slot) + if slot == other_slot { F64(symbol_count).log2() } else { 0.0 }
+}
+
+pub fn Speller.end_bits(self, context: Context) -> F64 { @mix(context).bits(end_slot) }
+
+// Writes a piece's symbols, apart from the first `known`, which the reader has already.
+pub fn Speller.put(self, edit encoder: Encoder, role: Role, text: [Symbol], known: Int = 0) {
+  require text.size <= max_token_size
+
+  var context = @context_after(role, text[..known])
+  for symbol in text[known..] {
+    slot = @slot(symbol)
+    encoder.put(@mix(context).share(slot))
+    if slot == other_slot { encoder.put_uniform(symbol, symbol_count) }
+    context = @after(context, symbol)
+  }
+
+  encoder.put(@mix(context).share(end_slot))
+}
+
+// Reads a piece that starts with `known`, and has at least one more symbol.
+pub fn Speller.get(self, edit decoder: Decoder, role: Role, known: [Symbol] = []) -> List<Symbol> {
+  claim if succeeds { known.size < result.size <= max_token_size }
+
+  var text = copy known, context = @context_after(role, known)
+  loop {
+    invariant text.size == known.size or known.size < text.size <= max_token_size
+
+    mix = @mix(context)
+    slot = decoder.get(mix.total, point => mix.find(point))
+    if slot == end_slot { break }
+    if text.size >= max_token_size { fail Malformed {} }
+
+    symbol = if slot == other_slot {
+      Symbol(decoder.get_uniform(symbol_count))
+    } else {
+      @alphabet.get(slot - first_alphabet_slot) else fail Malformed {}
+    }
+
+    text.push(symbol)
+    context = @after(context, symbol)
+  }
+
+  if text.size == known.size { fail Malformed {} }
+  text
+}
+
+fn Speller.context_after(self, role: Role, text: [Symbol]) -> Context {
+  var context = Context(role)
+  for symbol in text.last_items(2) { context = @after(context, symbol) }
+  context
+}
+
+// The counts of one context and the two shorter ones, each with what a count there is worth.
+type Mix { two: Scaled, one: Scaled, overall: Scaled, total: Total }
+type Scaled { counts: read Counts, scale: Int }
+
+fn Speller.mix(self, context: Context) -> Mix {
+  two = @after_two[context.pair()]
+  one = @after_one[context.last]
+  two_scale = (1 << 40) / (two.total + two.doubt())
+  one_scale = two_scale * two.doubt() / (one.total + one.doubt())
+  overall_scale = one_scale * one.doubt() / (@overall.total + slot_count) + 1
+  Mix {
+    two: Scaled { counts: two, scale: two_scale },
+    one: Scaled { counts: one, scale: one_scale },
+    overall: Scaled { counts: @overall, scale: overall_scale },
+    total: two.total * two_scale
+      + one.total * one_scale
+      + (@overall.total + slot_count) * overall_scale,
+  }
+}
+
+// A slot that has never come up still has some weight, so anything can be spelled.
+fn Mix.weight(self, slot: Slot) -> Int {
+  @two.weight(slot) + @one.weight(slot) + @overall.weight(slot) + @overall.scale
+}
+
+fn Scaled.weight(self, slot: Slot) -> Int { Int(@counts.by_slot[slot]) * @scale }
+
+fn Mix.bits(self, slot: Slot) -> F64 { (F64(@total) / F64(@weight(slot))).log2() }
+
+fn Mix.share(self, slot: Slot) -> Share {
+  var start = 0
+  for earlier in 0..slot { start += @weight(earlier) }
+  Share { start, end: start + @weight(slot), total: @total }
+}
+
+fn Mix.find(self, point: Int) -> (Int, Share) {
+  var start = 0
+  for slot in 0..slot_count {
+    end = start + @weight(slot)
+    if point < end { return (slot, Share { start, end, total: @total }) }
+    start = end
+  }
+
+  panic("the weights add up to the total")
+}
