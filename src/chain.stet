@@ -1,0 +1,126 @@
+// Codes each piece from the one before it.
+//
+// A piece's weight is the sum of two parts. Its base weight depends only on whether a new word is
+// due. The piece before it may also list it as a follower, which adds more.
+import ./range_coder { Decoder, Share, Total }
+import ./vocabulary { PieceId, Role }
+
+pub data Follower { piece: PieceId, count: Size }
+
+// What a model keeps about one piece.
+pub data Counts {
+  base: Size = 0,                  // how often it came after a piece that doesn't list it
+  followers: List<Follower> = [],  // in the order of their numbers
+  fallback: Size = 0,              // how often what came next is left to the base weights
+}
+
+// The weights don't fit in the range coder, which takes billions of uses.
+pub data CountsTooLarge {}
+
+// A piece that's out of place, such as a suffix after a gap, has a weight of 1 against this for
+// each counted use. So any piece can follow any other, at little cost to those that do.
+const use_weight = 256
+
+// No piece's followers outweigh the base by much more than this.
+const max_follower_ratio = 256
+
+// The end of the poem always has about one chance in this many, or more. So every other piece costs
+// something, and a few bytes can't unpack to an endless poem.
+const min_end_odds = 1024
+
+pub type Chain {
+  // Running totals of the base weights, from 0: within a word or at its end, and before a word.
+  bases: [List<Int>; 2],
+  rows: List<Row>,
+}
+
+// What can follow one piece. `sums` has the running totals of the followers' weights, from 0.
+type Row { base: Int, followers: List<PieceId>, sums: List<Int>, total: Total }
+
+// `counts` has one entry for each role, and a last one for the edge.
+pub fn Chain.new(roles: [Role], counts: [Counts]) -> Chain {
+  require counts.size == roles.size + 1
+
+  bases = [
+    base_sums(roles, counts, is_word_due: false),
+    base_sums(roles, counts, is_word_due: true),
+  ]
+  var rows = List<Row>()
+  for piece, own in counts {
+    base = Int(roles.get(piece) is none | some(:gap))
+    rows.push(Row(own, base, bases[base][counts.size]))
+  }
+
+  Chain { bases, rows }
+}
+
+fn base_sums(roles: [Role], counts: [Counts], is_word_due: Bool) -> List<Int> {
+  var sums: List<Int> = [0]
+  for piece, own in counts {
+    is_out_of_place = roles.get(piece) is some(role) and (role == :stem) != is_word_due
+    weight = if is_out_of_place { 1 } else { i128(own.base) * use_weight + use_weight / 2 }
+    sums.push(checked_total(sums[piece] + weight))
+  }
+
+  sums
+}
+
+fn Row.new(counts: Counts, base: Int, base_total: Int) -> Row {
+  listed = checked_total(1 + counts.followers.sum(follower => i128(follower.count)))
+  scale = base_total.ceil_div(max(counts.fallback, listed.ceil_div(max_follower_ratio)))
+  var sums: List<Int> = [0]
+  for at, follower in counts.followers {
+    sums.push(checked_total(sums[at] + i128(follower.count) * scale))
+  }
+
+  total = base_total + sums[counts.followers.size]
+  followers = counts.followers.map(follower => follower.piece)
+  Row { base, followers, sums, total: checked_total(total + total / min_end_odds) }
+}
+
+fn checked_total(total: i128) -> Int {
+  if total > range_coder.max_total { fail CountsTooLarge {} }
+  Int(total)
+}
+
+// The number that stands for the edge of a poem: it comes before the first piece, and after the
+// last.
+pub fn Chain.edge(self) -> PieceId { @rows.size - 1 }
+
+pub fn Chain.share(self, previous: PieceId, piece: PieceId) -> Share {
+  row = @rows[previous]
+  base = @bases[row.base]
+  earlier = row.followers.partition_point(follower => follower < piece)
+  is_listed = row.followers.get(earlier) == piece
+  end = if piece == @edge() {
+    row.total
+  } else {
+    base[piece + 1] + row.sums[earlier + Int(is_listed)]
+  }
+
+  Share { start: base[piece] + row.sums[earlier], end, total: row.total }
+}
+
+pub fn Chain.get(self, edit decoder: Decoder, previous: PieceId) -> PieceId {
+  decoder.get(@rows[previous].total, point => {
+    piece = @piece_at(previous, point)
+    (piece, @share(previous, piece))
+  })
+}
+
+fn Chain.piece_at(self, previous: PieceId, point: Int) -> PieceId {
+  row = @rows[previous]
+  base = @bases[row.base]
+
+  // Count the followers whose shares end at or before the point.
+  var passed = 0, limit = row.followers.size
+  while passed < limit {
+    middle = (passed + limit) / 2
+    end = base[row.followers[middle] + 1] + row.sums[middle + 1]
+    if end <= point { passed = middle + 1 } else { limit = middle }
+  }
+
+  // From there to the next follower, the pieces have only their base weights.
+  last = row.followers.get(passed) else @edge()
+  base[..last + 1].partition_point(start => start + row.sums[passed] <= point) - 1
+}
