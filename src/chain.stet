@@ -9,7 +9,7 @@ pub data Follower { piece: PieceId, count: Size }
 
 // What a model keeps about one piece.
 pub data Counts {
-  base: Size = 0,                  // how often it came after a piece that doesn't list it
+  base: Size = 0,                  // how often it came after a piece that doesn't list it, less one
   followers: List<Follower> = [],  // in the order of their numbers
   fallback: Size = 0,              // how often what came next is left to the base weights
 }
@@ -47,18 +47,29 @@ pub fn Chain.new(roles: [Role], counts: [Counts]) -> Chain {
   ]
   var rows = List<Row>()
   for piece, own in counts {
-    base = Int(roles.get(piece) is none | some(:gap))
+    base = Int(expects_word(roles, piece))
     rows.push(Row(own, base, bases[base][counts.size]))
   }
 
   Chain { bases, rows }
 }
 
+// A word is due after a gap, and at the start of a poem.
+pub fn expects_word(roles: [Role], previous: PieceId) -> Bool {
+  roles.get(previous) is none | some(:gap)
+}
+
+// A stem belongs where a word is due, and a suffix or a gap elsewhere. A poem can end anywhere.
+pub fn is_in_place(roles: [Role], piece: PieceId, is_word_due: Bool) -> Bool {
+  role = roles.get(piece) else return true
+  (role == :stem) == is_word_due
+}
+
 fn base_sums(roles: [Role], counts: [Counts], is_word_due: Bool) -> List<Int> {
   var sums: List<Int> = [0]
   for piece, own in counts {
-    is_out_of_place = roles.get(piece) is some(role) and (role == :stem) != is_word_due
-    weight = if is_out_of_place { 1 } else { i128(own.base) * use_weight + use_weight / 2 }
+    in_place = i128(own.base) * use_weight + use_weight / 2
+    weight = if is_in_place(roles, piece, is_word_due) { in_place } else { 1 }
     sums.push(checked_total(sums[piece] + weight))
   }
 
