@@ -1,8 +1,8 @@
 // Searches for the splits of a set of words that give the lowest estimated size.
 //
-// Every word starts whole. Two kinds of move then propose splits, going by rough costs, and
+// Every word starts whole. Three kinds of move then propose splits, going by rough costs, and
 // `Estimate.apply_if_lower` decides which are kept. The result is a local minimum.
-part shared_parts
+part joins, shared_parts
 
 import ./estimate { Change, Cost, Estimate, listing_cost, n_log_n, piece_cost }
 import ./symbols { Symbol }
@@ -48,6 +48,7 @@ pub fn Search.run(edit self) {
 
     @split_shared(:ending)
     @split_shared(:beginning)
+    @join_neighbors()
     if before - @estimate.total() <= before / convergence { return }
   }
 }

@@ -14,7 +14,11 @@ fn search_of(text: Str) -> Search {
 fn learned_splits(text: Str) -> List<Text> {
   var search = search_of(text)
   search.run()
-  search.words.map(word => word.pieces.map(piece => search.spelling(piece)).join("-"))
+  search.splits()
+}
+
+fn Search.splits(self) -> List<Text> {
+  @words.map(word => word.pieces.map(piece => @spelling(piece)).join("-"))
 }
 
 fn Search.spelling(self, piece: PieceId) -> Text {
@@ -63,6 +67,22 @@ test "a chain of suffixes is learned link by link" {
   expect splits.last() == "yaprAk-lAr-ImIz-dAn"
 }
 
+test "a suffix that was cut off in two steps is joined again" {
+  var search = search_of("kuşlar yollar güller dağlar")
+  for index, word in copy search.words {
+    text = word.symbols
+    pieces = [(Role.stem, text[..3]), (Role.suffix, text[3..4]), (Role.suffix, text[4..])].map(
+      ((role, part)) => search.intern(role, part)
+    )
+    search.estimate.apply(Change { piece: word.pieces[0], uses: -1 })
+    for piece in pieces { search.estimate.apply(Change { piece, uses: 1 }) }
+    search.words[index].pieces = pieces
+  }
+
+  check_move(edit search, (edit state) => state.join_neighbors())
+  expect search.splits() == ["kuş-lAr", "yol-lAr", "gül-lAr", "dağ-lAr"]
+}
+
 test "words with nothing in common stay whole" {
   expect learned_splits("çiçek yaprak su") == ["çiçAk", "yaprAk", "su"]
   expect learned_splits("") == []
@@ -108,6 +128,7 @@ test "each move keeps the words, and an estimate that matches their splits" (
     check_move(edit search, (edit state) => state.split_shared(side))
   }
 
+  check_move(edit search, (edit state) => state.join_neighbors())
   check_move(edit search, (edit state) => state.run())
 }
 
