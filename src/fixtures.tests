@@ -1,0 +1,16 @@
+// The sample poems and their model, for the tests of several modules.
+import ./learning { Samples }
+import ./model { Model }
+import ./vowel_classes
+
+const sample_files = embed "../poems/samples/"
+
+pub fn sample_poems() -> List<Text> { sample_files.map(((_, poem)) => poem.utf8_lossy()) }
+
+pub fn samples_of(poems: [Text]) -> Samples {
+  var samples = Samples(vowel_classes.turkish())
+  for poem in poems { samples.add(poem) }
+  samples
+}
+
+pub fn model_of(poems: [Text]) -> Model { samples_of(poems).learn().model }
