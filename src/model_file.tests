@@ -1,0 +1,39 @@
+import ./fixtures { model_of, sample_poems }
+
+fn check_round_trip(model: Model) {
+  loaded = read(write(model)).model
+  expect loaded.harmony == model.harmony and loaded.vocabulary == model.vocabulary
+  expect loaded.speller == model.speller and loaded.chain == model.chain
+}
+
+test "the samples' model comes back, and is under half their size" {
+  model = model_of(sample_poems())
+  check_round_trip(model)
+  expect write(model).size < sample_poems().sum(poem => Int(poem.size)) / 2
+}
+
+test "any model comes back" (poems: List<Text>) { check_round_trip(model_of(poems)) }
+
+fn small_file() -> List<u8> { write(model_of(["Güller, gül yollar yol.\n".repeat(20)])) }
+
+test "a file that's cut short or has a changed byte is refused" {
+  file = small_file()
+  for at in 0..file.size {
+    var changed = copy file
+    changed[at] ^= 0x10
+    for bad in [changed[..], file[..at]] {
+      if at < magic.size {
+        expect read(bad) fails :not_a_model
+      } else {
+        expect read(bad) fails :damaged
+      }
+    }
+  }
+}
+
+test "a forged file with a good checksum doesn't crash the reader" (position: u16, byte: u8) {
+  var content = small_file()
+  content.truncate(content.size - checksum.size)
+  content[Int(position) % content.size] = byte
+  _ = read(checksum.seal(content, seed: 0)) catch _ { return }
+}
