@@ -16,4 +16,4 @@
 4. A split is kept only when it lowers the estimated size of the vocabulary and the text together.
 5. A packed poem can be read with the model alone.
 6. A damaged file, or the wrong model, is refused, and doesn't give a wrong poem.
-7. A command never writes over one of its inputs, and one that fails leaves no half-written file.
+7. A command never writes over a file, and one that fails leaves no half-written file.
