@@ -14,7 +14,19 @@ type Range = Int where min_range <= it <= full_range
 // The part of 0..total that belongs to one choice. It's never empty, or it couldn't be decoded.
 pub data Share { start: Int, end: Int, total: Total } where 0 <= start < end <= total
 
-pub fn Share.bits(self) -> F64 { (F64(@total) / F64(@end - @start)).log2() }
+pub fn Share.bits(self) -> F64 { bits_for(@end - @start, @total) }
+
+// What a choice with this weight takes, to within a 500th of a bit.
+pub fn bits_for(weight: Total, total: Total) -> F64 { rough_log2(total) - rough_log2(weight) }
+
+// Exact logarithms would take half of the packer's time, so this looks up a number's top bits.
+fn rough_log2(n: Total) -> F64 {
+  dropped = max(u64(n).bit_width() - log_table_bits, 0)
+  log_table[n >> dropped] + F64(dropped)
+}
+
+const log_table_bits = 11
+const log_table: List<F64> = List.filled_by(1 << log_table_bits, n => F64(n).log2())
 
 // The bytes aren't what an encoder would have written.
 pub data Malformed {}

@@ -49,6 +49,10 @@ test "the output is within two bytes of the ideal size" {
   expect (F64(check_round_trip(choices).size) - ideal_bits / 8.0).abs() < 2.0
 }
 
+test "the table of logarithms is close to the real ones" (weight: Total, total: Total) {
+  expect (bits_for(weight, total) - (F64(total) / F64(weight)).log2()).abs() < 0.002
+}
+
 test "too few bytes and too many are refused" {
   expect Decoder([]) fails Malformed {}
   expect Decoder([1, 2]).finish() fails Malformed {}

@@ -1,6 +1,6 @@
 // Spells out a piece, coding each symbol from the two before it. It learns from the vocabulary, so
 // its counts take no room in a model file.
-import ./range_coder { Decoder, Encoder, Malformed, Share, Total }
+import ./range_coder { Decoder, Encoder, Malformed, Share, Total, bits_for }
 import ./symbols { Symbol, symbol_count }
 import ./tokens { max_token_size }
 import ./vocabulary { Piece, Role }
@@ -94,7 +94,7 @@ fn Speller.slot(self, symbol: Symbol) -> Slot { @slots.get(symbol) else other_sl
 
 pub fn Speller.symbol_bits(self, context: Context, symbol: Symbol) -> F64 {
   slot = @slot(symbol)
-  @mix(context).bits(slot) + if slot == other_slot { F64(symbol_count).log2() } else { 0.0 }
+  @mix(context).bits(slot) + if slot == other_slot { bits_for(1, symbol_count) } else { 0.0 }
 }
 
 pub fn Speller.end_bits(self, context: Context) -> F64 { @mix(context).bits(end_slot) }
@@ -174,7 +174,7 @@ fn Mix.weight(self, slot: Slot) -> Int {
 
 fn Scaled.weight(self, slot: Slot) -> Int { Int(@counts.by_slot[slot]) * @scale }
 
-fn Mix.bits(self, slot: Slot) -> F64 { (F64(@total) / F64(@weight(slot))).log2() }
+fn Mix.bits(self, slot: Slot) -> F64 { bits_for(@weight(slot), @total) }
 
 fn Mix.share(self, slot: Slot) -> Share {
   var start = 0
