@@ -2,6 +2,7 @@
 import cli
 import io
 import system
+import ./display
 import ./estimate { Cost, units_per_bit }
 import ./harmony { Harmony }
 import ./learning { Learned, Samples }
@@ -19,6 +20,8 @@ type Command =
   | learn(poems: Poems, LearnOptions)         // make a model from sample poems, one in each file
   | pack(poem: cli.FileOrDash?, Options)      // pack a poem
   | unpack(packed: cli.FileOrDash?, Options)  // get a poem back
+  | split(poem: cli.FileOrDash?, Options)     // show how a poem's words are split
+  | pieces(Options)                           // list a model's stems and suffixes
 
 type Poems = List<cli.File> where it.size > 0
 
@@ -58,6 +61,9 @@ fn run(command: Command) {
       write_output(options, packing.pack(read_model(options), read_input(poem)))
     :unpack(packed, options) =>
       write_output(options, unpack(read_model(options), read_input(packed)))
+    :split(poem, options) =>
+      write_output(options, display.split_poem(read_model(options).model, read_input(poem)))
+    :pieces(options) => write_output(options, display.list_pieces(read_model(options).model))
   }
 }
 

@@ -43,6 +43,15 @@ test "a packed poem comes back, to a file or to standard output" with scenarios 
   })
 }
 
+test "the pieces and a poem's splits can be shown" with scenarios {
+  with_model(() => {
+    expect run_command("pieces -m model")
+      == CommandResult { stdout: "bulIt\ndenIz\nyaprAk\nçiçAk\n-lAr\n" }
+    expect run_command("split -m model", input: "Bulutlar, KUŞLAR\n")
+      == CommandResult { stdout: "bulIt-lAr, [kuş]-lAr\n" }
+  })
+}
+
 test "the vowel classes decide which endings are one piece" with scenarios {
   with_model(() => {
     write_file("none", "# No harmony.\n")
