@@ -1,3 +1,4 @@
+import codec
 import ./fixtures { model_of, sample_poems }
 
 fn saved_model(poems: [Text]) -> SavedModel { model_file.read(model_file.write(model_of(poems))) }
@@ -69,4 +70,15 @@ test "damage, and the wrong model, are refused" {
 test "a forged body with a good checksum doesn't crash or hang" (body: List<u8>) {
   saved = small_model()
   _ = unpack(saved, checksum.seal(body, saved.id)) catch _ { return }
+}
+
+// If this fails, files that people already have can't be read. Give the new format a new version.
+test "files from version 1 can still be read" {
+  model = "U0xWMUX8bXbtySymP5UBS8XaoWEozCWv3j7DlL5hIfo/e7K1hYIqXC5Q4c5s/Y+zVVLC8R459eaH/G3U"
+    + "VaaVtbbvkrx98tZNJWN3NcDgC9dDUvQ06ArCstow2rPqA6TdfxkjniLUdGiXWCSNkiw5s2rmItyxAyej"
+    + "snGkb+NuSzhFW7FpnYwPu4/9"
+  packed = codec.from_base64("/TbZM/JCtmPIyjSqjJnpWSdNusnQwggCpE8morg=") else panic("it's base64")
+  saved = model_file.read(codec.from_base64(model) else panic("it's base64"))
+  expect packed[0] != stored_mark
+  expect unpack(saved, packed) == "Güller, GÜL yapraklar yol.\nÇiçekler kaller yollar!".bytes
 }
