@@ -17,3 +17,16 @@
 5. A packed poem can be read with the model alone.
 6. A damaged file, or the wrong model, is refused, and doesn't give a wrong poem.
 7. A command never writes over a file, and one that fails leaves no half-written file.
+
+## Other rules
+- The same samples and vowel classes, in the same order, give the same model.
+- A poem needn't be UTF-8, and it's never normalized. Only UTF-8 with whole letters, such as ü and
+  not u with a combining mark, packs well.
+- Capitals pair up the Turkish way, whatever the vowel classes are.
+- Harmony starts again in each word, and carries on past an apostrophe. A letter that no rule comes
+  after is passed over.
+- Harmony is folded in stems too, so `pieces` lists deniz as denIz.
+- The estimate counts each piece by how common it is, and not by the piece before it. It leaves out
+  spaces and punctuation, which no split changes.
+- A run of more than 80 letters is handled as several words.
+- A damaged poem and the wrong model get the same message, since one checksum covers both.
