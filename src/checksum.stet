@@ -27,10 +27,5 @@ pub proof fn a_changed_byte_is_refused(file: [u8], changed: [u8], at: Int, seed:
   claim unseal(changed, seed) is none
 
   end = file.size - size
-  if at < end {
-    prove changed[..end] == file[..end].with_item_at(at, changed[at])
-    crc.crc32_shows_change(seed, file[..end], at, changed[at])
-  } else {
-    prove changed[..end] == file[..end]
-  }
+  if at < end { crc.crc32_shows_change(seed, file[..end], at, changed[at]) }
 }

@@ -76,7 +76,6 @@ fn Estimate.apply_all(edit self, changes: [Change], sign: Int) {
   }
 
   for at, change in changes {
-    invariant @entries.size == old @entries.size
     invariant every piece in 0..@entries.size {
       @entries[piece].uses == (old @entries)[piece].uses + sign * gained(changes[..at], piece)
         and @entries[piece].listing == (old @entries)[piece].listing

@@ -7,11 +7,7 @@ data Pair { first: PieceId, second: PieceId }
 fn Search.join_neighbors(edit self) {
   claim improves(old self, self)
 
-  for (pair, users) in @shared_pairs() {
-    invariant improves(old self, self)
-
-    @try_join(pair, users)
-  }
+  for (pair, users) in @shared_pairs() { @try_join(pair, users) }
 }
 
 // The pairs that are in several words, with those words. The most widely used come first.

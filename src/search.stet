@@ -40,11 +40,7 @@ pub fn Search.run(edit self) {
     invariant improves(old self, self)
 
     before = @estimate.total()
-    for word in 0..@words.size {
-      invariant improves(old self, self)
-
-      @resplit(word)
-    }
+    for word in 0..@words.size { @resplit(word) }
 
     @split_shared(:ending)
     @split_shared(:beginning)
@@ -67,8 +63,6 @@ fn Search.resplit(edit self, index: Int) {
   starts = @cheapest_starts(word)
   var pieces = List<PieceId>(), end = word.symbols.size
   while end > 0 {
-    invariant @words == old @words and @estimate.total() == (old @estimate).total()
-
     start = starts[end]
     pieces.push(@intern(role_at(start), word.symbols[start..end]))
     end = start

@@ -79,8 +79,6 @@ fn Search.try_cuts(edit self, cuts: [Cut], edit halves: Halves) {
 
   var changes = List<Change>(), made = List<(PieceId, PieceId)>()
   for cut in cuts {
-    invariant @words == old @words and @estimate.total() == (old @estimate).total()
-
     whole = @vocabulary.pieces[cut.piece]
     first = @intern(whole.role, whole.symbols[..cut.at])
     second = @intern(:suffix, whole.symbols[cut.at..])

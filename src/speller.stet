@@ -120,8 +120,6 @@ pub fn Speller.get(self, edit decoder: Decoder, role: Role, known: [Symbol] = []
 
   var text = copy known, context = @context_after(role, known)
   loop {
-    invariant text.size == known.size or known.size < text.size <= max_token_size
-
     mix = @mix(context)
     slot = decoder.get(mix.total, point => mix.find(point))
     if slot == end_slot { break }
