@@ -1,3 +1,4 @@
+import crc
 import ./symbols { from_bytes }
 import ./vowel_classes { turkish }
 
@@ -34,4 +35,17 @@ test "a vowel that no rule follows is passed over, as Finnish needs" {
 
 test "any bytes come back" (poem: List<u8>) {
   expect unfold(fold(poem, turkish()), turkish()) == poem
+}
+
+// Which symbols have capitals, and which end a word, is part of the packed format. No saved poem
+// could hold them all, so this pins a checksum of what version 1 makes of each.
+test "every symbol unfolds as it did in version 1" {
+  var folded = List<Symbol>()
+  after = from_bytes("A ")
+  for symbol in 0..symbols.symbol_count {
+    folded.extend([capitals.all_capitals, symbols.of_char('e'), Symbol(symbol)])
+    folded.extend(after)
+  }
+
+  expect crc.crc32(0, unfold(folded, vowel_classes.parse("A: e after e"))) == 4_290_764_871
 }

@@ -82,3 +82,33 @@ test "files from version 1 can still be read" {
   expect packed[0] != stored_mark
   expect unpack(saved, packed) == "Güller, GÜL yapraklar yol.\nÇiçekler kaller yollar!".bytes
 }
+
+const saved_files = embed "../golden/v1/"
+
+fn saved_file(name: Str) -> [u8] {
+  (_, bytes) =
+    saved_files.first_where(((found, _)) => found == name) else panic("it's in golden/v1")
+  bytes
+}
+
+// golden/README.md says what each one covers.
+test "saved poems from version 1 come back, whichever part of the format they use" {
+  (model, poem) = each(
+    ("folk", "harmony"),
+    ("folk", "capitals"),
+    ("folk", "bytes"),
+    ("folk", "long-runs"),
+    ("folk", "stored"),
+    ("folk", "empty"),
+    ("large", "refrain"),
+    ("finnish", "classes"),
+    ("blank", "spelled"),
+  )
+
+  saved = model_file.read(saved_file("{model}.model"))
+  packed = saved_file("{model}.{poem}.verse")
+  expect unpack(saved, packed) == saved_file("{model}.{poem}.txt")
+
+  // A poem that was stored as it is says nothing about the coding.
+  expect (packed[0] == stored_mark) == (poem == "stored" or poem == "empty")
+}

@@ -1,0 +1,14 @@
+# Saved files
+
+The files in v1/ were written by the first release, and stand for those that people already have.
+src/packing.tests unpacks each `MODEL.POEM.verse` with `MODEL.model`, and expects `MODEL.POEM.txt`.
+
+**Never make them again.** If one can't be read, nor can people's own poems. A new format needs a new
+version in the model file's first four bytes, and a folder of its own here.
+
+| Model | What it has | What its poems have |
+|-|-|-|
+| folk | poems/samples | every rule of Turkish harmony, circumflexes, both apostrophes, each kind of capital, bytes outside UTF-8, runs of over 80 symbols, a stored poem and an empty one |
+| large | counts over 65,536, followers that reach the cap on their weight, a full alphabet and a piece of 80 letters | pieces in and out of their usual order |
+| finnish | three vowel classes that aren't the built-in ones | vowels that harmony passes over |
+| blank | no pieces at all | only spelling |

@@ -1,0 +1,2 @@
+Talossa kylässäkö, kotissako äidissä
+tullut käynyt syönyt ῳlῳ evlerde

@@ -1,0 +1,1 @@
+»AZ¥Œ¨5ÞÆG¸Ì´e¦^ž¨øDp¦ÆEê‘Y¿ÎnÚûñ ¨.A"ëŸ¶Ã
