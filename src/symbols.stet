@@ -11,11 +11,15 @@ pub const symbol_count = first_mark + 3
 pub const letter_limit = 0x2000
 
 pub fn from_bytes(bytes: [u8]) -> List<Symbol> {
+  claim bytes_of(result) == bytes
   claim every symbol in result { symbol < first_mark }
 
   var symbols = List<Symbol>(), at = 0
   while at < bytes.size {
+    invariant 0 <= at <= bytes.size and bytes_of(symbols) == bytes[..at]
+
     if bytes.decode_char(at) is some((char, size)) {
+      prove symbol_bytes(of_char(char)) == bytes[at..at + size] by { cases size }
       symbols.push(of_char(char))
       at += size
     } else {
@@ -30,8 +34,12 @@ pub fn from_bytes(bytes: [u8]) -> List<Symbol> {
 pub fn to_bytes(symbols: [Symbol]) -> List<u8> {
   proved require every symbol in symbols { symbol < first_mark }
 
+  claim result == bytes_of(symbols)
+
   var bytes = List<u8>()
-  for symbol in symbols {
+  for at, symbol in symbols {
+    invariant bytes == bytes_of(symbols[..at])
+
     if symbol < 0x80 {
       bytes.push(u8(symbol))
     } else if symbol < 0x800 {
@@ -50,6 +58,14 @@ pub fn to_bytes(symbols: [Symbol]) -> List<u8> {
 }
 
 fn continuation(bits: u32) -> u8 { u8(0x80 + bits % 64) }
+
+// The bytes that a list of symbols stands for.
+pub spec fn bytes_of(symbols: [Symbol]) -> [u8] { symbols.flat_map(symbol => symbol_bytes(symbol)) }
+
+spec fn symbol_bytes(symbol: Symbol) -> [u8] {
+  if symbol < first_stray_byte { return utf8_of(symbol) }
+  if symbol < first_mark { [u8(symbol - first_stray_byte)] } else { [] }
+}
 
 pub fn of_char(char: Char) -> Symbol { u32(Int(char)) }
 
