@@ -7,6 +7,9 @@ pub fn fold(poem: [u8], classes: Harmony) -> List<Symbol> {
   // Folding loses nothing, whatever the bytes and the vowel classes are.
   claim unfolded(result, classes) == poem
 
+  // No vowel that follows harmony is left as it was.
+  claim classes.folds(classes.unfolded(result), result)
+
   fold_symbols(symbols.from_bytes(poem), classes)
 }
 

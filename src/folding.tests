@@ -33,6 +33,55 @@ test "a vowel that no rule follows is passed over, as Finnish needs" {
   expect fold("kotissa äidissä", finnish) == from_bytes("kotissA äidissA")
 }
 
+// Turkish harmony as a grammar gives it, without the rules in turkish.vowels.
+fn plain_fold(text: Str) -> Text {
+  var folded = "", previous: Char? = none
+  for letter in text.chars {
+    folded.push_char(if previous is some(vowel) { plain_class(vowel, letter) } else { letter })
+    if is_among(letter, "aeıioöuüâîû") { previous = letter }
+    if is_among(letter, " \n-,1") { previous = none }
+  }
+
+  folded
+}
+
+fn plain_class(previous: Char, letter: Char) -> Char {
+  is_front = is_among(previous, "eiöüî")
+  is_rounded = is_among(previous, "oöuüû")
+  low: Char = if is_front { 'e' } else { 'a' }
+  high = "ıuiü".char_list()[2 * Int(is_front) + Int(is_rounded)]
+  if letter == low { 'A' } else if letter == high { 'I' } else { letter }
+}
+
+fn is_among(letter: Char, letters: Str) -> Bool { letters.char_list().has(letter) }
+
+test "every pair of vowels folds as Turkish grammar says, whatever is between them" {
+  between = each("", "l", "ğş", "'d", "’n", " ", "\n", "-", "1")
+  for first in "aeıioöuüâîû".chars {
+    for second in "aeıioöuüâîû".chars {
+      word = "k{first}{between}{second}r"
+      expect folds_to(word, plain_fold(word))
+    }
+  }
+}
+
+test "any text folds as Turkish grammar says" (picks: List<u8>) {
+  letters = "aeıioöuüâîûlğş'’ \n-,1".char_list()
+  var text = ""
+  for pick in picks { text.push_char(letters[Int(pick) % letters.size]) }
+  expect folds_to(text, plain_fold(text))
+}
+
+test "where two classes take the same vowel, the one that's listed first has it" {
+  hungarian = vowel_classes.parse("A: a after a\nA: e after e\nO: o after a\nO: e after e")
+  expect fold("falhoz kerthez", hungarian) == from_bytes("falhOz kerthAz")
+}
+
+test "harmony starts again where a word goes from all capitals to small letters" {
+  expect fold("VAN'da", turkish())
+    == [capitals.all_capitals] + from_bytes("van'") + [capitals.no_capitals] + from_bytes("da")
+}
+
 test "any bytes come back" (poem: List<u8>) {
   expect unfold(fold(poem, turkish()), turkish()) == poem
 }
