@@ -1,7 +1,7 @@
 // Shows people what a model has learned.
 import ./folding
 import ./model { Model }
-import ./segmenter { each_segment }
+import ./segmenter { Segments }
 import ./symbols { Symbol }
 import ./vocabulary { blank_count, is_blank }
 
@@ -9,14 +9,15 @@ import ./vocabulary { blank_count, is_blank }
 // suffix, and the parts of words that are spelled out are in brackets.
 pub fn split_poem(model: Model, poem: [u8]) -> List<u8> {
   var shown = List<u8>()
-  each_segment(model, folding.fold(poem, model.harmony), segment => {
+  folded = folding.fold(poem, model.harmony)
+  for segment in Segments(model, folded) {
     role = model.vocabulary.pieces[segment.piece].role
     is_spelled = is_blank(segment.piece) and role != :gap
     if role == :suffix { shown.push('-') }
     if is_spelled { shown.push('[') }
     shown.append(without_marks(segment.symbols))
     if is_spelled { shown.push(']') }
-  })
+  }
 
   shown
 }

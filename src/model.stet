@@ -10,4 +10,4 @@ pub data Model {
   counts: List<Counts>,
   speller: Speller,  // This has learned the vocabulary,
   chain: Chain,      // and this is made from the counts.
-}
+} where chain.edge() == vocabulary.pieces.size

@@ -11,7 +11,7 @@ import ./folding
 import ./model { Model }
 import ./model_file { SavedModel }
 import ./range_coder { Decoder, Encoder, Share }
-import ./segmenter { each_segment }
+import ./segmenter { Segments }
 import ./symbols { Symbol }
 import ./vocabulary { is_blank }
 
@@ -55,14 +55,15 @@ fn stored(poem: [u8]) -> List<u8> {
 fn encode(model: Model, poem: [u8]) -> List<u8> {
   var encoder = Encoder(), previous = model.chain.edge()
   encoder.put(not_stored)
-  each_segment(model, folding.fold(poem, model.harmony), segment => {
+  folded = folding.fold(poem, model.harmony)
+  for segment in Segments(model, folded) {
     encoder.put(model.chain.share(previous, segment.piece))
     if is_blank(segment.piece) {
       model.speller.put(edit encoder, model.vocabulary.pieces[segment.piece].role, segment.symbols)
     }
 
     previous = segment.piece
-  })
+  }
 
   encoder.put(model.chain.share(previous, model.chain.edge()))
   encoder.finish()

@@ -1,31 +1,76 @@
 // Chooses the pieces that code a poem in the fewest bits. Any stretch of a word may be spelled out,
 // so an unfamiliar stem can still take familiar suffixes.
+part proofs/lattice
+
 import ./model { Model }
 import ./speller { Context }
 import ./symbols { Symbol }
-import ./tokens { Token }
-import ./vocabulary { PieceId, Role, role_at }
+import ./tokens { Token, max_token_size }
+import ./vocabulary { PieceId, Role, Vocabulary, is_blank, role_at }
 
 // A stretch of the poem. It's spelled out if its piece is a blank.
 pub data Segment { piece: PieceId, symbols: [Symbol] }
 
-// Calls `visit` with each segment in turn.
-pub fn each_segment(model: Model, folded: [Symbol], visit: fn(Segment)) {
-  var lattice = Lattice {}, previous = model.chain.edge()
-  all_tokens = tokens.split(folded)
-  for at, token in all_tokens {
-    if not token.is_word {
-      previous = gap_piece(model, token.symbols)
-      visit(Segment { piece: previous, symbols: token.symbols })
-      continue
+// A reader with this vocabulary can get the segment's symbols back.
+pub spec fn Segment.is_codable(self, vocabulary: Vocabulary) -> Bool {
+  0 <= @piece < vocabulary.pieces.size
+    and 1 <= @symbols.size <= max_token_size
+    and (is_blank(@piece) or vocabulary.pieces[@piece].symbols == @symbols)
+}
+
+pub spec fn joined(segments: [Segment]) -> [Symbol] {
+  segments.flat_map(segment => segment.symbols)
+}
+
+// Yields a poem's segments in turn, working out one token's at a time.
+pub type Segments {
+  pub readonly model: read Model,
+  tokens: List<Token>,
+  at: Int = 0,
+  pending: List<Segment> = [],  // what's left of the token before `at`, last first
+  previous: PieceId,
+  lattice: Lattice = Lattice {},
+}
+  claim 0 <= @at <= @tokens.size and 0 <= @previous <= @model.vocabulary.pieces.size
+  claim every token in @tokens { 1 <= token.symbols.size <= max_token_size }
+  claim every segment in @pending { segment.is_codable(@model.vocabulary) }
+
+// The symbols that the segments still to come stand for.
+pub spec fn Segments.rest(self) -> [Symbol] {
+  joined_backward(@pending) + tokens.joined(@tokens[@at..])
+}
+
+pub fn Segments.new(model: read Model, folded: [Symbol]) -> Segments {
+  claim result.rest() == folded and identical(result.model, model)
+
+  Segments { model, tokens: tokens.split(folded), previous: model.chain.edge() }
+}
+
+pub Segments is Iterator {
+  fn next(edit self) -> Segment? {
+    // The segments add up to the poem.
+    claim if result is some(segment) {
+      (old self).rest() == segment.symbols + @rest() and segment.is_codable(@model.vocabulary)
+    } else {
+      (old self).rest().size == 0 and @rest().size == 0
     }
 
-    lattice.fill(model, previous, token.symbols)
-    next = first_piece(model, all_tokens.get(at + 1))
-    for segment in lattice.cheapest_path(model, token.symbols, next) {
-      previous = segment.piece
-      visit(segment)
+    claim identical(@model, old @model)
+
+    if @pending.is_empty() and @tokens.get(@at) is some(token) {
+      @at += 1
+      if token.is_word {
+        @lattice.fill(@model, @previous, token.symbols)
+        @pending =
+          @lattice.cheapest_path(@model, token.symbols, first_piece(@model, @tokens.get(@at)))
+      } else {
+        @pending.push(Segment { piece: gap_piece(@model, token.symbols), symbols: token.symbols })
+      }
     }
+
+    segment = try @pending.pop()
+    @previous = segment.piece
+    segment
   }
 }
 
@@ -50,14 +95,23 @@ data Spelling { step: Step, context: Context }
 type Lattice { ending_at: List<List<Step>> = [], spellings: List<Spelling> = [] }
 
 fn Lattice.fill(edit self, model: Model, previous: PieceId, word: [Symbol]) {
+  proved require word.size <= max_token_size
+
+  claim has_only_steps(@ending_at, model.vocabulary, word)
+
   @ending_at.grow_to(word.size + 1, [])
   for edit steps in @ending_at[..word.size + 1] { steps.clear() }
   @ending_at[0].push(Step { piece: previous, start: 0, before: 0, bits: 0.0 })
   @spellings.clear()
 
   for at, symbol in word {
+    invariant has_only_steps(@ending_at, model.vocabulary, word)
+    invariant every open in @spellings { is_open(open.step, at) }
+
     role = role_at(at)
     model.vocabulary.each_prefix(role, word[at..], (piece, size) => {
+      invariant has_only_steps(@ending_at, model.vocabulary, word)
+
       step = @cheapest_step(model, at, piece)
       @ending_at[at + size].push(step)
     })
@@ -66,6 +120,8 @@ fn Lattice.fill(edit self, model: Model, previous: PieceId, word: [Symbol]) {
     @spellings.push(Spelling { step: blank, context: Context(role) })
     @spell(model, symbol)
     for open in @spellings {
+      invariant has_only_steps(@ending_at, model.vocabulary, word)
+
       bits = open.step.bits + model.speller.end_bits(open.context)
       @ending_at[at + 1].push(Step { ..open.step, bits })
     }
@@ -86,6 +142,8 @@ fn Lattice.spell(edit self, model: Model, symbol: Symbol) {
 }
 
 fn Lattice.cheapest_step(self, model: Model, start: Int, piece: PieceId) -> Step {
+  claim result.piece == piece and result.start == start
+
   var best = Step { piece, start, before: 0, bits: F64.infinity() }
   for before, step in @ending_at[start] {
     if step.bits >= best.bits { continue }
@@ -96,14 +154,22 @@ fn Lattice.cheapest_step(self, model: Model, start: Int, piece: PieceId) -> Step
   best
 }
 
+// The last segment comes first.
 fn Lattice.cheapest_path(self, model: Model, word: [Symbol], next: PieceId) -> List<Segment> {
+  from word
+  proved require has_only_steps(@ending_at, model.vocabulary, word)
+
+  claim joined_backward(result) == word
+  claim every segment in result { segment.is_codable(model.vocabulary) }
+
   var path = List<Segment>(), step = @cheapest_step(model, word.size, next)
   while step.start > 0 {
+    invariant 0 <= step.start <= word.size and joined_backward(path) == word[step.start..]
+
     end = step.start
     step = @ending_at[end][step.before]
     path.push(Segment { piece: step.piece, symbols: word[step.start..end] })
   }
 
-  path.reverse()
   path
 }

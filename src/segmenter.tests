@@ -3,9 +3,7 @@ import ./folding
 import ./vocabulary { is_blank }
 
 fn segments(model: Model, folded: [Symbol]) -> List<(PieceId, List<Symbol>)> {
-  var found = List<(PieceId, List<Symbol>)>()
-  each_segment(model, folded, segment => found.push((segment.piece, segment.symbols.list())))
-  found
+  Segments(model, folded).map(segment => (segment.piece, segment.symbols.list()))
 }
 
 fn plain_bits(model: Model, previous: PieceId, piece: PieceId, text: [Symbol]) -> F64 {

@@ -8,8 +8,13 @@ pub const max_token_size = 80
 pub data Token { is_word: Bool, symbols: [Symbol] }
 
 pub fn split(folded: [Symbol]) -> List<Token> {
+  claim joined(result) == folded
+  claim every token in result { 1 <= token.symbols.size <= max_token_size }
+
   var tokens = List<Token>(), rest = folded
   while not rest.is_empty() {
+    invariant joined(tokens) + rest == folded
+
     token = first_token(rest.first_items(max_token_size))
     tokens.push(token)
     rest = rest[token.symbols.size..]
@@ -34,3 +39,5 @@ fn continues(is_word: Bool, symbol: Symbol, next: Symbol?) -> Bool {
   if not is_word { return not is_letter(symbol) }
   is_letter(symbol) or (is_apostrophe(symbol) and next is some(letter) and is_letter(letter))
 }
+
+pub spec fn joined(tokens: [Token]) -> [Symbol] { tokens.flat_map(token => token.symbols) }

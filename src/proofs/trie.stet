@@ -11,7 +11,7 @@ spec fn node_for(trie: Trie, role: Role, symbols: [Symbol]) -> Int? {
 
   last = symbols.last() else return root(role)
   parent = node_for(trie, role, symbols[..symbols.size - 1]) else return none
-  trie.position(edge(parent, last))
+  trie.position(parent * symbol_count + last)
 }
 
 // Each piece's symbols lead to a node that has its number, and no other node has one.
