@@ -1,5 +1,6 @@
 // A range coder. Each choice narrows an interval to that choice's share of it, and the output is a
 // number inside the last interval, so a choice with the chance p takes about -log2(p) bits.
+part proofs/intervals
 
 // The interval is kept in a window of this many bytes, and a byte leaves whenever it narrows
 // enough.
@@ -13,6 +14,12 @@ type Range = Int where min_range <= it <= full_range
 
 // The part of 0..total that belongs to one choice. It's never empty, or it couldn't be decoded.
 pub data Share { start: Int, end: Int, total: Total } where 0 <= start < end <= total
+
+pub fn uniform(number: Int, total: Total) -> Share {
+  require 0 <= number < total
+
+  Share { start: number, end: number + 1, total }
+}
 
 pub fn Share.bits(self) -> F64 { bits_for(@end - @start, @total) }
 
@@ -31,14 +38,31 @@ const log_table: List<F64> = List.filled_by(1 << log_table_bits, n => F64(n).log
 // The bytes aren't what an encoder would have written.
 pub data Malformed {}
 
-pub type Encoder { bytes: List<u8>, low: Int, range: Range } where 0 <= low < full_range
+pub type Encoder {
+  bytes: List<u8>,
+  low: Int,
+  range: Range,
+  pub readonly done: ProofOnly<List<Share>> = proof_only([]),
+} where 0 <= low < full_range
+  claim interval_at(@bytes, @low, @range) == interval_of(@done)
 
-pub fn Encoder.new() -> Encoder { Encoder { bytes: [], low: 0, range: full_range } }
+pub fn Encoder.new() -> Encoder {
+  claim result.done.size == 0
+
+  Encoder { bytes: [], low: 0, range: full_range }
+}
 
 pub fn Encoder.put(edit self, share: Share) {
+  claim @done == old @done + [share]
+
+  spec done = @done + [share]
+  spec narrowed = interval_of(@done).narrowed(share)
+  proof intervals_are_below_one(@done)
   step = @range / share.total
-  var low = @carry(@low + step * share.start), range = step * (share.end - share.start)
+  var low = carry(edit @bytes, @low + step * share.start), range = step * (share.end - share.start)
   while range < min_range {
+    invariant interval_at(@bytes, low, range).widened() == narrowed.widened()
+
     @bytes.push(u8(low / min_range))
     low = low % min_range * 256
     range *= 256
@@ -46,65 +70,131 @@ pub fn Encoder.put(edit self, share: Share) {
 
   @low = low
   @range = range
+  @done = proof_only(done)
 }
 
 // Writes a number below `total`, where all are equally likely.
 pub fn Encoder.put_uniform(edit self, number: Int, total: Total) {
-  @put(Share { start: number, end: number + 1, total })
+  require 0 <= number < total
+
+  claim @done == old @done + [uniform(number, total)]
+
+  @put(uniform(number, total))
 }
 
 // One more byte is always enough, since the decoder supplies zeros after the end.
 pub fn Encoder.finish(take self) -> List<u8> {
-  last = @carry(@low.round_up(min_range))
+  claim encodes(result, old @done)
+
+  spec interval = interval_of(@done)
+  proof intervals_are_below_one(@done)
+  last = carry(edit @bytes, @low.round_up(min_range))
   @bytes.push(u8(last / min_range))
+  proof padding_scales(@bytes)
   @bytes
 }
 
 // Adds what has overflowed the window to the bytes that have left it, and returns the rest.
-fn Encoder.carry(edit self, low: Int) -> Int {
+fn carry(edit bytes: [u8], low: Int) -> Int {
+  proved require 0 <= low < 2 * full_range
+  proved require big_endian(bytes) * full_range + low < pow256(bytes.size) * full_range
+
+  claim big_endian(bytes) * full_range + result == big_endian(old bytes) * full_range + low
+  claim 0 <= result < full_range
+
   if low < full_range { return low }
-  for at in reverse 0..@bytes.size {
-    @bytes[at] = @bytes[at] +% 1
-    if @bytes[at] != 0 { break }
+  for at in reverse 0..bytes.size {
+    invariant big_endian(bytes) + pow256(bytes.size - at) == big_endian(old bytes) + 1
+
+    proof changing_a_byte(bytes, at, bytes[at] +% 1)
+    bytes[at] = bytes[at] +% 1
+    if bytes[at] != 0 { break }
   }
 
   low - full_range
 }
 
 // `offset` is how far into the interval the encoded number lies.
-pub type Decoder { bytes: [u8], at: Int, offset: Int, range: Range } where 0 <= offset < range
+pub type Decoder {
+  pub readonly bytes: [u8],
+  at: Int,
+  offset: Int,
+  range: Range,
+  pub readonly done: ProofOnly<List<Share>> = proof_only([]),
+} where 0 <= offset < range
+  claim @at == interval_of(@done).size + window_bytes and @at < @bytes.size + window_bytes
+  claim @offset == interval_of(@done).offset(@bytes) and @range == interval_of(@done).range
+
+// The next choices that were written have these shares.
+pub spec fn Decoder.has_next(self, shares: [Share]) -> Bool { begins_with(@bytes, @done + shares) }
 
 pub fn Decoder.new(bytes: [u8]) -> Decoder {
+  claim if bytes.size > 0 { succeeds }
+  claim if succeeds { result.bytes == bytes and result.done.size == 0 }
+
   var offset = 0
-  for at in 0..window_bytes { offset = offset * 256 + padded_byte(bytes, at) }
+  for at in 0..window_bytes {
+    invariant offset == padded_value(bytes, at)
+
+    offset = offset * 256 + padded_byte(bytes, at)
+  }
+
   Decoder { bytes, at: window_bytes, offset, range: full_range }
 }
 
 // Reads one choice. `find` is given a point below `total`, and returns the choice whose share has
 // that point, and the share.
 pub inline fn Decoder.get(edit self, total: Total, find: fn(Int) -> (Int, Share)) -> Int {
-  step = @range / total
-  point = @offset / step
+  point = @point(total)
   if point >= total { fail Malformed {} }
 
   (choice, share) = find(point)
+  @pass(share)
+  choice
+}
+
+// Where the encoded number lies, if the interval is divided into `total` parts.
+pub fn Decoder.point(self, total: Total) -> Int { @offset / (@range / total) }
+
+inline fn Decoder.pass(edit self, share: Share) {
+  claim @bytes == old @bytes
+  claim if (old self).has_next([share]) { succeeds }
+  claim if succeeds { @done == old @done + [share] }
+
+  step = @range / share.total
   var offset = @offset - step * share.start, range = step * (share.end - share.start), at = @at
+  spec var interval = interval_of(@done).narrowed(share)
   while range < min_range {
+    invariant interval.widened() == interval_of(@done + [share])
+    invariant at == interval.size + window_bytes and range == interval.range and range > 0
+    invariant offset == interval.offset(@bytes)
+
+    spec interval = interval.shifted()
     offset = offset * 256 + padded_byte(@bytes, at)
     range *= 256
     at += 1
   }
 
-  self = Decoder { bytes: @bytes, at, offset, range }
-  choice
+  self = Decoder { bytes: @bytes, at, offset, range, done: proof_only(@done + [share]) }
 }
 
 pub fn Decoder.get_uniform(edit self, total: Total) -> Int {
-  @get(total, point => (point, Share { start: point, end: point + 1, total }))
+  claim @bytes == old @bytes
+  claim every number in 0..total {
+    if (old self).has_next([uniform(number, total)]) {
+      succeeds and result == number and @done == old @done + [uniform(number, total)]
+    }
+  } by {
+    the_point_is_in_the_next_share(old self, uniform(number, total))
+  }
+
+  @get(total, point => (point, uniform(point, total)))
 }
 
 // Fails if any bytes are left over.
 pub fn Decoder.finish(self) {
+  claim succeeds == encodes(@bytes, @done)
+
   if @at != padded_size(@bytes) { fail Malformed {} }
 }
 
