@@ -180,12 +180,9 @@ inline fn Decoder.pass(edit self, share: Share) {
 
 pub fn Decoder.get_uniform(edit self, total: Total) -> Int {
   claim @bytes == old @bytes
-  claim every number in 0..total {
-    if (old self).has_next([uniform(number, total)]) {
-      succeeds and result == number and @done == old @done + [uniform(number, total)]
-    }
-  } by {
-    the_point_is_in_the_next_share(old self, uniform(number, total))
+  spec number = (old self).point(total)
+  claim if 0 <= number < total and (old self).has_next([uniform(number, total)]) {
+    succeeds and result == number and @done == old @done + [uniform(number, total)]
   }
 
   @get(total, point => (point, uniform(point, total)))
