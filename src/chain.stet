@@ -2,6 +2,8 @@
 //
 // A piece's weight is the sum of two parts. Its base weight depends only on whether a new word is
 // due. The piece before it may also list it as a follower, which adds more.
+part proofs/weights
+
 import ./range_coder { Decoder, Share, Total }
 import ./vocabulary { PieceId, Role }
 
@@ -12,6 +14,13 @@ pub data Counts {
   base: Size = 0,                  // how often it came after a piece that doesn't list it, less one
   followers: List<Follower> = [],  // in the order of their numbers
   fallback: Size = 0,              // how often what came next is left to the base weights
+}
+
+// Its followers are among the first `size` pieces, and none comes twice or out of turn.
+pub fn Counts.lists_in_order(self, size: Int) -> Bool {
+  every at, follower in @followers {
+    0 <= follower.piece < size and (at == 0 or @followers[at - 1].piece < follower.piece)
+  }
 }
 
 // The weights don't fit in the range coder, which takes billions of uses.
@@ -33,6 +42,10 @@ pub type Chain {
   bases: [List<Int>; 2],
   rows: List<Row>,
 }
+  claim @rows.size > 0 and is_base(@bases[0], @rows.size) and is_base(@bases[1], @rows.size)
+  claim every row in @rows {
+    0 <= row.base < 2 and row.fits(@rows.size, @bases[row.base][@rows.size])
+  }
 
 // What can follow one piece. `sums` has the running totals of the followers' weights, from 0.
 type Row { base: Int, followers: List<PieceId>, sums: List<Int>, total: Total }
@@ -40,6 +53,9 @@ type Row { base: Int, followers: List<PieceId>, sums: List<Int>, total: Total }
 // `counts` has one entry for each role, and a last one for the edge.
 pub fn Chain.new(roles: [Role], counts: [Counts]) -> Chain {
   require counts.size == roles.size + 1
+  require every own in counts { own.lists_in_order(counts.size) }
+
+  claim if succeeds { result.edge() == roles.size }
 
   bases = [
     base_sums(roles, counts, is_word_due: false),
@@ -66,8 +82,12 @@ pub fn is_in_place(roles: [Role], piece: PieceId, is_word_due: Bool) -> Bool {
 }
 
 fn base_sums(roles: [Role], counts: [Counts], is_word_due: Bool) -> List<Int> {
+  claim if succeeds { is_base(result, counts.size) }
+
   var sums: List<Int> = [0]
   for piece, own in counts {
+    invariant is_base(sums, piece)
+
     in_place = i128(own.base) * use_weight + use_weight / 2
     weight = if is_in_place(roles, piece, is_word_due) { in_place } else { 1 }
     sums.push(checked_total(sums[piece] + weight))
@@ -77,10 +97,19 @@ fn base_sums(roles: [Role], counts: [Counts], is_word_due: Bool) -> List<Int> {
 }
 
 fn Row.new(counts: Counts, base: Int, base_total: Int) -> Row {
+  claim every size: Int {
+    if succeeds and base_total > 0 and counts.lists_in_order(size) { result.fits(size, base_total) }
+  }
+
+  claim if succeeds { result.base == base }
+
   listed = checked_total(1 + counts.followers.sum(follower => i128(follower.count)))
   scale = base_total.ceil_div(max(counts.fallback, listed.ceil_div(max_follower_ratio)))
   var sums: List<Int> = [0]
   for at, follower in counts.followers {
+    invariant if base_total > 0 { is_running_total(sums, at) }
+    invariant sums.size == at + 1
+
     sums.push(checked_total(sums[at] + i128(follower.count) * scale))
   }
 
@@ -99,6 +128,13 @@ fn checked_total(total: i128) -> Int {
 pub fn Chain.edge(self) -> PieceId { @rows.size - 1 }
 
 pub fn Chain.share(self, previous: PieceId, piece: PieceId) -> Share {
+  require 0 <= previous <= @edge(), 0 <= piece <= @edge()
+
+  claim never panics
+  claim result.start == @start(previous, piece) and result.end == @start(previous, piece + 1)
+  claim result.total == @rows[previous].total
+
+  proof shares_are_in_order(self, previous, piece, piece + 1)
   row = @rows[previous]
   base = @bases[row.base]
   earlier = row.followers.partition_point(follower => follower < piece)
@@ -113,6 +149,20 @@ pub fn Chain.share(self, previous: PieceId, piece: PieceId) -> Share {
 }
 
 pub fn Chain.get(self, edit decoder: Decoder, previous: PieceId) -> PieceId {
+  require 0 <= previous <= @edge()
+
+  claim decoder.bytes == old decoder.bytes
+  claim if succeeds { 0 <= result <= @edge() }
+
+  // It reads the piece that was written.
+  claim every piece in 0..=@edge() {
+    if (old decoder).has_next([@share(previous, piece)]) {
+      succeeds and result == piece and decoder.done == old decoder.done + [@share(previous, piece)]
+    }
+  } by {
+    the_next_piece_is_found(self, old decoder, previous, piece)
+  }
+
   decoder.get(@rows[previous].total, point => {
     piece = @piece_at(previous, point)
     (piece, @share(previous, piece))
@@ -120,12 +170,22 @@ pub fn Chain.get(self, edit decoder: Decoder, previous: PieceId) -> PieceId {
 }
 
 fn Chain.piece_at(self, previous: PieceId, point: Int) -> PieceId {
+  require 0 <= previous <= @edge(), 0 <= point < @rows[previous].total
+
+  claim never panics
+  claim 0 <= result <= @edge() and @start(previous, result) <= point < @start(previous, result + 1)
+
   row = @rows[previous]
   base = @bases[row.base]
 
   // Count the followers whose shares end at or before the point.
   var passed = 0, limit = row.followers.size
   while passed < limit {
+    invariant 0 <= passed <= limit <= row.followers.size
+    invariant passed == 0 or base[row.followers[passed - 1] + 1] + row.sums[passed] <= point
+    invariant limit == row.followers.size
+      or point < base[row.followers[limit] + 1] + row.sums[limit + 1]
+
     middle = (passed + limit) / 2
     end = base[row.followers[middle] + 1] + row.sums[middle + 1]
     if end <= point { passed = middle + 1 } else { limit = middle }
