@@ -6,14 +6,16 @@
 //
 // A coded body never starts with 0xff. If coding would make a poem larger, the body is that byte
 // and then the poem itself.
+part proofs/round_trip
+
 import ./checksum
 import ./folding
 import ./model { Model }
 import ./model_file { SavedModel }
 import ./range_coder { Decoder, Encoder, Share }
-import ./segmenter { Segments }
+import ./segmenter { Segment, Segments, joined }
 import ./symbols { Symbol }
-import ./vocabulary { is_blank }
+import ./vocabulary { PieceId, is_blank }
 
 const stored_mark = 0xff
 const not_stored = Share { start: 0, end: stored_mark, total: 256 }
@@ -46,6 +48,12 @@ pub fn unpacks_to(saved: SavedModel, packed: [u8], poem: [u8]) -> Bool {
   (unpack(saved, packed) == poem) catch _ { false }
 }
 
+// Every poem comes back from its coded form, with any model. This doesn't rest on the check in
+// `pack`.
+pub proof fn decoding_undoes_encoding(model: Model, poem: [u8]) {
+  claim if encode(model, poem) returns body { decode(model, body) == poem }
+}
+
 fn stored(poem: [u8]) -> List<u8> {
   var body: List<u8> = [stored_mark]
   body.extend(poem)
@@ -53,28 +61,75 @@ fn stored(poem: [u8]) -> List<u8> {
 }
 
 fn encode(model: Model, poem: [u8]) -> List<u8> {
+  claim any split: Split {
+    split.is_coded_as(result, model) and split.poem(model) == poem
+  }
+
+  claim result.first() != stored_mark
+
   var encoder = Encoder(), previous = model.chain.edge()
   encoder.put(not_stored)
   folded = folding.fold(poem, model.harmony)
+  spec var done = List<Segment>()
   for segment in Segments(model, folded) {
-    encoder.put(model.chain.share(previous, segment.piece))
-    if is_blank(segment.piece) {
-      model.speller.put(edit encoder, model.vocabulary.pieces[segment.piece].role, segment.symbols)
-    }
+    invariant joined(done) + _rest.rest() == folded and identical(_rest.model, model)
+    invariant are_codable(done, model)
+      and previous == last_piece(done, model)
+      and encoder.done == shares_of(done, model)
 
+    put_segment(edit encoder, model, previous, segment)
     previous = segment.piece
+    spec done = done + [segment]
   }
 
   encoder.put(model.chain.share(previous, model.chain.edge()))
-  encoder.finish()
+  body = encoder.finish()
+  proof a_coded_body_is_not_stored(Split { segments: done }, body, model)
+  body
+}
+
+fn put_segment(edit encoder: Encoder, model: Model, previous: PieceId, segment: Segment) {
+  proved require 0 <= previous <= model.chain.edge() and segment.is_codable(model.vocabulary)
+
+  claim encoder.done == old encoder.done + segment_shares(previous, segment, model)
+
+  encoder.put(model.chain.share(previous, segment.piece))
+  if is_blank(segment.piece) {
+    model.speller.put(edit encoder, model.vocabulary.pieces[segment.piece].role, segment.symbols)
+  }
 }
 
 fn decode(model: Model, body: [u8]) -> List<u8> {
   require body.first() != stored_mark
 
+  claim never panics
+  claim every split: Split {
+    if split.is_coded_as(body, model) { succeeds and result == split.poem(model) }
+  }
+
+  prove every split: Split {
+    if split.is_coded_as(body, model) {
+      body.size > 0 and range_coder.begins_with(body, [not_stored])
+    }
+  } by {
+    a_coded_body_is_not_stored(split, body, model)
+  }
+
   var decoder = Decoder(body), folded = List<Symbol>(), piece = model.chain.edge()
   _ = decoder.get(not_stored.total, _ => (0, not_stored))
+  spec var count = 0
   loop {
+    invariant decoder.bytes == body and 0 <= piece <= model.chain.edge()
+    invariant every split: Split {
+      if split.is_coded_as(body, model) { split.is_read_to(count, decoder, piece, folded, model) }
+    }
+
+    prove every split: Split {
+      if split.is_coded_as(body, model) { split.is_next(count, decoder, piece, model) }
+    } by {
+      the_next_segment_follows(split, count, decoder, piece, folded, model)
+    }
+
     piece = model.chain.get(edit decoder, piece)
     if piece == model.chain.edge() { break }
 
@@ -84,6 +139,8 @@ fn decode(model: Model, body: [u8]) -> List<u8> {
     } else {
       folded.extend(listed.symbols)
     }
+
+    spec count += 1
   }
 
   decoder.finish()

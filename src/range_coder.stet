@@ -157,6 +157,9 @@ pub inline fn Decoder.get(edit self, total: Total, find: fn(Int) -> (Int, Share)
 pub fn Decoder.point(self, total: Total) -> Int { @offset / (@range / total) }
 
 inline fn Decoder.pass(edit self, share: Share) {
+  proved require share.start <= @point(share.total) < share.end
+
+  claim never panics
   claim @bytes == old @bytes
   claim if (old self).has_next([share]) { succeeds }
   claim if succeeds { @done == old @done + [share] }

@@ -125,3 +125,13 @@ proof fn padding_scales(bytes: [u8]) {
 
   unfold padded_value(bytes, bytes.size + window_bytes - 1) 7
 }
+
+// A first choice among 256 is the first byte.
+pub proof fn the_first_byte_is_in_its_share(bytes: [u8], share: Share) {
+  require share.total == 256
+
+  claim begins_with(bytes, [share])
+    == (bytes.first() is some(byte) and share.start <= byte < share.end)
+
+  unfold padded_value(bytes, window_bytes) 8
+}
