@@ -153,6 +153,7 @@ pub fn Chain.get(self, edit decoder: Decoder, previous: PieceId) -> PieceId {
 
   claim decoder.bytes == old decoder.bytes
   claim if succeeds { 0 <= result <= @edge() }
+  claim if succeeds and result != @edge() { decoder.room() < (old decoder).room() }
 
   // It reads the piece that was written.
   claim every piece in 0..=@edge() {

@@ -25,18 +25,27 @@ const not_stored = Share { start: 0, end: stored_mark, total: 256 }
 pub data Mismatch {}
 
 pub fn pack(saved: SavedModel, poem: [u8]) -> List<u8> {
-  claim unpacks_to(saved, result, poem)
+  // Any poem can be packed with any model, so the check below always passes.
+  claim never panics
+  claim terminates
+
+  claim unpack(saved, result) == poem
   claim result.size <= poem.size + 5
 
   coded = encode(saved.model, poem)
   packed = checksum.seal(if coded.size <= poem.size { coded } else { stored(poem) }, saved.id)
 
-  // Someone may delete the original next, so this is worth its time on every call.
+  // Someone may delete the original next, and no proof covers a fault in the machine or the
+  // compiler.
   if not unpacks_to(saved, packed, poem) { panic("a packed poem unpacks to the original") }
   packed
 }
 
 pub fn unpack(saved: SavedModel, packed: [u8]) -> List<u8> {
+  // No file makes it crash or hang, even a forged one.
+  claim never panics
+  claim terminates
+
   claim if checksum.unseal(packed, saved.id) is none { fails }
 
   body = checksum.unseal(packed, saved.id) else fail Mismatch {}
@@ -44,14 +53,14 @@ pub fn unpack(saved: SavedModel, packed: [u8]) -> List<u8> {
   decode(saved.model, body) catch _ { fail Mismatch {} }
 }
 
-pub fn unpacks_to(saved: SavedModel, packed: [u8], poem: [u8]) -> Bool {
+fn unpacks_to(saved: SavedModel, packed: [u8], poem: [u8]) -> Bool {
   (unpack(saved, packed) == poem) catch _ { false }
 }
 
 // Every poem comes back from its coded form, with any model. This doesn't rest on the check in
 // `pack`.
 pub proof fn decoding_undoes_encoding(model: Model, poem: [u8]) {
-  claim if encode(model, poem) returns body { decode(model, body) == poem }
+  claim decode(model, encode(model, poem)) == poem
 }
 
 fn stored(poem: [u8]) -> List<u8> {
@@ -61,6 +70,8 @@ fn stored(poem: [u8]) -> List<u8> {
 }
 
 fn encode(model: Model, poem: [u8]) -> List<u8> {
+  claim never panics
+  claim terminates
   claim any split: Split {
     split.is_coded_as(result, model) and split.poem(model) == poem
   }
@@ -72,6 +83,7 @@ fn encode(model: Model, poem: [u8]) -> List<u8> {
   folded = folding.fold(poem, model.harmony)
   spec var done = List<Segment>()
   for segment in Segments(model, folded) {
+    decreases _rest.rest().size
     invariant joined(done) + _rest.rest() == folded and identical(_rest.model, model)
     invariant are_codable(done, model)
       and previous == last_piece(done, model)
@@ -103,6 +115,7 @@ fn decode(model: Model, body: [u8]) -> List<u8> {
   require body.first() != stored_mark
 
   claim never panics
+  claim terminates
   claim every split: Split {
     if split.is_coded_as(body, model) { succeeds and result == split.poem(model) }
   }
@@ -119,6 +132,7 @@ fn decode(model: Model, body: [u8]) -> List<u8> {
   _ = decoder.get(not_stored.total, _ => (0, not_stored))
   spec var count = 0
   loop {
+    decreases decoder.room()
     invariant decoder.bytes == body and 0 <= piece <= model.chain.edge()
     invariant every split: Split {
       if split.is_coded_as(body, model) { split.is_read_to(count, decoder, piece, folded, model) }

@@ -128,6 +128,13 @@ pub type Decoder {
 // The next choices that were written have these shares.
 pub spec fn Decoder.has_next(self, shares: [Share]) -> Bool { begins_with(@bytes, @done + shares) }
 
+// This falls with each choice that wasn't certain, so only so many can be read.
+pub spec fn Decoder.room(self) -> Int {
+  claim result >= 0
+
+  (@bytes.size + window_bytes - @at) * full_range + @range
+}
+
 pub fn Decoder.new(bytes: [u8]) -> Decoder {
   claim if bytes.size > 0 { succeeds }
   claim if succeeds { result.bytes == bytes and result.done.size == 0 }
@@ -163,6 +170,9 @@ inline fn Decoder.pass(edit self, share: Share) {
   claim @bytes == old @bytes
   claim if (old self).has_next([share]) { succeeds }
   claim if succeeds { @done == old @done + [share] }
+  claim if succeeds {
+    @room() <= (old self).room() - Int(share.end - share.start < share.total)
+  }
 
   step = @range / share.total
   var offset = @offset - step * share.start, range = step * (share.end - share.start), at = @at
@@ -183,6 +193,7 @@ inline fn Decoder.pass(edit self, share: Share) {
 
 pub fn Decoder.get_uniform(edit self, total: Total) -> Int {
   claim @bytes == old @bytes
+  claim if succeeds { 0 <= result < total and @room() <= (old self).room() }
   spec number = (old self).point(total)
   claim if 0 <= number < total and (old self).has_next([uniform(number, total)]) {
     succeeds and result == number and @done == old @done + [uniform(number, total)]

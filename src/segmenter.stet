@@ -48,6 +48,9 @@ pub fn Segments.new(model: read Model, folded: [Symbol]) -> Segments {
 
 pub Segments is Iterator {
   fn next(edit self) -> Segment? {
+    claim never panics
+    claim terminates
+
     // The segments add up to the poem.
     claim if result is some(segment) {
       (old self).rest() == segment.symbols + @rest() and segment.is_codable(@model.vocabulary)
@@ -95,9 +98,10 @@ data Spelling { step: Step, context: Context }
 type Lattice { ending_at: List<List<Step>> = [], spellings: List<Spelling> = [] }
 
 fn Lattice.fill(edit self, model: Model, previous: PieceId, word: [Symbol]) {
-  proved require word.size <= max_token_size
+  proved require word.size <= max_token_size and 0 <= previous <= model.chain.edge()
 
-  claim has_only_steps(@ending_at, model.vocabulary, word)
+  claim never panics
+  claim has_only_steps(@ending_at, model.vocabulary, word) and reaches(@ending_at, word.size)
 
   @ending_at.grow_to(word.size + 1, [])
   for edit steps in @ending_at[..word.size + 1] { steps.clear() }
@@ -106,10 +110,13 @@ fn Lattice.fill(edit self, model: Model, previous: PieceId, word: [Symbol]) {
 
   for at, symbol in word {
     invariant has_only_steps(@ending_at, model.vocabulary, word)
-    invariant every open in @spellings { is_open(open.step, at) }
+    invariant reaches(@ending_at, at)
+      and every open in @spellings { is_open(open.step, at, @ending_at) }
 
     role = role_at(at)
     model.vocabulary.each_prefix(role, word[at..], (piece, size) => {
+      invariant reaches(@ending_at, at)
+        and every open in @spellings { is_open(open.step, at, @ending_at) }
       invariant has_only_steps(@ending_at, model.vocabulary, word)
 
       step = @cheapest_step(model, at, piece)
@@ -119,7 +126,9 @@ fn Lattice.fill(edit self, model: Model, previous: PieceId, word: [Symbol]) {
     blank = @cheapest_step(model, at, role.blank())
     @spellings.push(Spelling { step: blank, context: Context(role) })
     @spell(model, symbol)
-    for open in @spellings {
+    for ended, open in @spellings {
+      invariant reaches(@ending_at, at + Int(ended > 0))
+        and every other in @spellings { is_open(other.step, at + 1, @ending_at) }
       invariant has_only_steps(@ending_at, model.vocabulary, word)
 
       bits = open.step.bits + model.speller.end_bits(open.context)
@@ -142,7 +151,12 @@ fn Lattice.spell(edit self, model: Model, symbol: Symbol) {
 }
 
 fn Lattice.cheapest_step(self, model: Model, start: Int, piece: PieceId) -> Step {
+  proved require 0 <= start < @ending_at.size and 0 <= piece <= model.chain.edge()
+  proved require every step in @ending_at[start] { 0 <= step.piece <= model.chain.edge() }
+
+  claim never panics
   claim result.piece == piece and result.start == start
+  claim 0 <= result.before < max(@ending_at[start].size, 1)
 
   var best = Step { piece, start, before: 0, bits: F64.infinity() }
   for before, step in @ending_at[start] {
@@ -158,13 +172,17 @@ fn Lattice.cheapest_step(self, model: Model, start: Int, piece: PieceId) -> Step
 fn Lattice.cheapest_path(self, model: Model, word: [Symbol], next: PieceId) -> List<Segment> {
   from word
   proved require has_only_steps(@ending_at, model.vocabulary, word)
+  proved require reaches(@ending_at, word.size) and 0 <= next <= model.chain.edge()
 
+  claim never panics
+  claim terminates
   claim joined_backward(result) == word
   claim every segment in result { segment.is_codable(model.vocabulary) }
 
   var path = List<Segment>(), step = @cheapest_step(model, word.size, next)
   while step.start > 0 {
-    invariant 0 <= step.start <= word.size and joined_backward(path) == word[step.start..]
+    invariant is_linked(step, word.size + 1, @ending_at)
+      and joined_backward(path) == word[step.start..]
 
     end = step.start
     step = @ending_at[end][step.before]

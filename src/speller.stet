@@ -125,6 +125,7 @@ pub fn Speller.put(self, edit encoder: Encoder, role: Role, text: [Symbol], know
 // Reads a piece that starts with `known`, and has at least one more symbol.
 pub fn Speller.get(self, edit decoder: Decoder, role: Role, known: [Symbol] = []) -> List<Symbol> {
   claim if succeeds { known.size < result.size <= max_token_size }
+  claim if succeeds { decoder.room() <= (old decoder).room() }
   claim decoder.bytes == old decoder.bytes
 
   // It reads whatever `put` wrote, and no more.
@@ -177,6 +178,7 @@ fn Speller.put_next(self, edit encoder: Encoder, context: Context, next: Symbol?
 }
 
 fn Speller.get_next(self, edit decoder: Decoder, context: Context) -> Symbol? {
+  claim if succeeds { decoder.room() <= (old decoder).room() }
   claim decoder.bytes == old decoder.bytes
   claim every next: Symbol? {
     if (old decoder).has_next(@next_shares(context, next)) {
@@ -283,6 +285,7 @@ fn Mix.share(self, slot: Slot) -> Share {
 }
 
 fn Mix.get(self, edit decoder: Decoder) -> Slot {
+  claim if succeeds { decoder.room() <= (old decoder).room() }
   claim decoder.bytes == old decoder.bytes
   claim every slot: Slot {
     if (old decoder).has_next([@share(slot)]) {
