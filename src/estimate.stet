@@ -45,6 +45,7 @@ pub fn Estimate.new() -> Estimate { Estimate { entries: [], uses: 0, pieces_cost
 // Makes room for the next piece, which has `size` symbols and no uses yet.
 pub fn Estimate.add_piece(edit self, size: Int) {
   claim @total() == (old self).total()
+  claim @entries == old @entries + [Entry { listing: listing_cost(size), uses: 0, cost: 0 }]
 
   @entries.push(Entry { listing: listing_cost(size), uses: 0, cost: 0 })
 }
@@ -57,7 +58,8 @@ pub fn Estimate.apply_if_lower(edit self, changes: [Change]) -> Bool {
   claim @entries.size == old @entries.size
   claim every piece in 0..@entries.size {
     @entries[piece].uses
-      == (old @entries)[piece].uses + if result { gained(changes, piece) } else { 0 }
+        == (old @entries)[piece].uses + if result { gained(changes, piece) } else { 0 }
+      and @entries[piece].listing == (old @entries)[piece].listing
   }
 
   before = @total()

@@ -32,6 +32,12 @@ fn Search.try_join(edit self, pair: Pair, users: [Int]) {
   first = @vocabulary.pieces[pair.first]
   joined = @intern(first.role, first.symbols + @vocabulary.pieces[pair.second].symbols)
   proposed = users.map(index => @words[index].with_joined(pair, joined))
+  prove every at, index in users {
+    spells(@vocabulary.pieces, proposed[at], @words[index].symbols)
+  } by {
+    joining_keeps_the_spelling(@vocabulary.pieces, @words[index].pieces, pair, joined)
+  }
+
   var uses = 0
   for at, index in users {
     uses += @words[index].count * (@words[index].pieces.size - proposed[at].size)
@@ -52,8 +58,12 @@ fn Word.pair_ending_at(self, at: Int) -> Pair {
 }
 
 fn Word.with_joined(self, pair: Pair, joined: PieceId) -> List<PieceId> {
+  claim result == after_join(@pieces, pair, joined)
+
   var pieces = List<PieceId>()
-  for piece in @pieces {
+  for at, piece in @pieces {
+    invariant pieces == after_join(@pieces[..at], pair, joined)
+
     if piece == pair.second and pieces.last() == pair.first {
       pieces[pieces.size - 1] = joined
     } else {

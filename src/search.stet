@@ -2,12 +2,12 @@
 //
 // Every word starts whole. Three kinds of move then propose splits, going by rough costs, and
 // `Estimate.apply_if_lower` decides which are kept. The result is a local minimum.
-part joins, shared_parts
+part joins, shared_parts, proofs/splits
 
 import ./estimate { Change, Cost, Estimate, listing_cost, n_log_n, piece_cost }
 import ./symbols { Symbol }
 import ./tokens { max_token_size }
-import ./vocabulary { PieceId, Role, Vocabulary, role_at }
+import ./vocabulary { Piece, PieceId, Role, Vocabulary, role_at }
 
 // The search ends with the first round that saves no more than one part in this many.
 const convergence = 2000
@@ -19,11 +19,21 @@ pub type Search {
   pub readonly estimate: Estimate,
   pub readonly words: List<Word>,
 }
+  // Each piece is charged for its own listing.
+  claim @estimate.entries.size == @vocabulary.pieces.size
+  claim every number, piece in @vocabulary.pieces {
+    @estimate.entries.get(number)?.listing == listing_cost(piece.symbols.size)
+  }
+
+  // Each word's pieces add up to it.
+  claim every word in @words { spells(@vocabulary.pieces, word.pieces, word.symbols) }
 
 // `counts` says how often each word appears. `words` has them in the same order.
 pub fn Search.new(counts: Map<List<Symbol>, Int>) -> Search {
-  var search = Search { vocabulary: Vocabulary(), estimate: Estimate(), words: [] }
-  for _ in 0..vocabulary.blank_count { search.estimate.add_piece(0) }
+  var blanks = Estimate()
+  for _ in 0..vocabulary.blank_count { blanks.add_piece(0) }
+
+  var search = Search { vocabulary: Vocabulary(), estimate: blanks, words: [] }
   for word, count in counts {
     piece = search.intern(:stem, word)
     search.estimate.apply(Change { piece, uses: count })
@@ -63,12 +73,17 @@ fn Search.resplit(edit self, index: Int) {
   starts = @cheapest_starts(word)
   var pieces = List<PieceId>(), end = word.symbols.size
   while end > 0 {
+    invariant 0 <= end <= word.symbols.size
+      and spells(@vocabulary.pieces, pieces, word.symbols[end..])
+
     start = starts[end]
-    pieces.push(@intern(role_at(start), word.symbols[start..end]))
+    piece = @intern(role_at(start), word.symbols[start..end])
+    prove spells(@vocabulary.pieces, pieces, word.symbols[end..])
+    proof spellings_join(@vocabulary.pieces, [piece], pieces)
+    pieces.insert(0, piece)
     end = start
   }
 
-  pieces.reverse()
   if pieces == word.pieces { return }
 
   changes = word.pieces.map(piece => Change { piece, uses: -word.count })
@@ -116,6 +131,8 @@ pub fn Search.uses(self, piece: PieceId) -> Int { @estimate.entries[piece].uses 
 
 fn Search.intern(edit self, role: Role, text: [Symbol]) -> PieceId {
   claim @words == old @words and @estimate.total() == (old @estimate).total()
+  claim @vocabulary.names(result, role, text)
+    and (old @vocabulary.pieces).is_prefix_of(@vocabulary.pieces)
 
   piece = @vocabulary.intern(role, text)
   if piece == @estimate.entries.size { @estimate.add_piece(text.size) }

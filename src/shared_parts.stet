@@ -17,6 +17,7 @@ fn Search.split_shared(edit self, side: Side) {
   for cuts in @cuts_by_shared_part(side) {
     invariant @words == old @words and @estimate.total() <= (old @estimate).total()
     invariant halves.is_empty() or @estimate.total() < (old @estimate).total()
+    invariant are_halves(halves, @vocabulary.pieces)
 
     @try_cuts(@promising(cuts, side, halves), edit halves)
   }
@@ -73,12 +74,20 @@ fn Search.promising(self, cuts: [Cut], side: Side, halves: Halves) -> List<Cut> 
 
 // Makes all of the cuts, or none.
 fn Search.try_cuts(edit self, cuts: [Cut], edit halves: Halves) {
+  proved require are_halves(halves, @vocabulary.pieces)
+
+  claim are_halves(halves, @vocabulary.pieces)
   claim @words == old @words
   claim @estimate.total() < (old @estimate).total()
     or (@estimate.total() == (old @estimate).total() and identical(halves, old halves))
 
   var changes = List<Change>(), made = List<(PieceId, PieceId)>()
-  for cut in cuts {
+  for at, cut in cuts {
+    invariant are_halves(halves, @vocabulary.pieces) and made.size == at
+    invariant every done in 0..at {
+      is_join(@vocabulary.pieces, cuts[done].piece, made[done].0, made[done].1)
+    }
+
     whole = @vocabulary.pieces[cut.piece]
     first = @intern(whole.role, whole.symbols[..cut.at])
     second = @intern(:suffix, whole.symbols[cut.at..])
@@ -94,8 +103,20 @@ fn Search.try_cuts(edit self, cuts: [Cut], edit halves: Halves) {
 
 // A half may have been cut again.
 fn replace_by_halves(edit pieces: List<PieceId>, halves: Halves) {
+  claim every listed: List<Piece> {
+    if are_halves(halves, listed) and are_listed(listed, old pieces) {
+      spells(listed, pieces, spelling(listed, old pieces))
+    }
+  }
+
   var at = 0
   while at < pieces.size {
+    invariant every listed: List<Piece> {
+      if are_halves(halves, listed) and are_listed(listed, old pieces) {
+        spells(listed, pieces, spelling(listed, old pieces))
+      }
+    }
+
     if halves.get(pieces[at]) is some((first, second)) {
       pieces[at] = first
       pieces.insert(at + 1, second)
