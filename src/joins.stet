@@ -5,6 +5,9 @@ part of search
 data Pair { first: PieceId, second: PieceId }
 
 fn Search.join_neighbors(edit self) {
+  proved require @counts_match()
+
+  claim @counts_match()
   claim improves(old self, self)
 
   for (pair, users) in @shared_pairs() { @try_join(pair, users) }
@@ -12,9 +15,15 @@ fn Search.join_neighbors(edit self) {
 
 // The pairs that are in several words, with those words. The most widely used come first.
 fn Search.shared_pairs(self) -> List<(Pair, List<Int>)> {
+  claim every shared in result { rises(shared.1) }
+
   var users = Map<Pair, List<Int>>()
   for index, word in @words {
+    invariant every _, known in users { rises(known) and known.all(user => user < index) }
+
     for at in 1..word.pieces.size {
+      invariant every _, known in users { rises(known) and known.all(user => user <= index) }
+
       edit known = users.get_or_insert(word.pair_ending_at(at), [])
       if known.last() != index { known.push(index) }
     }
@@ -27,6 +36,9 @@ fn Search.shared_pairs(self) -> List<(Pair, List<Int>)> {
 }
 
 fn Search.try_join(edit self, pair: Pair, users: [Int]) {
+  proved require @counts_match() and rises(users)
+
+  claim @counts_match()
   claim improves(old self, self)
 
   first = @vocabulary.pieces[pair.first]
@@ -40,6 +52,8 @@ fn Search.try_join(edit self, pair: Pair, users: [Int]) {
 
   var uses = 0
   for at, index in users {
+    invariant uses == joins_in(@words, users[..at], pair, joined)
+
     uses += @words[index].count * (@words[index].pieces.size - proposed[at].size)
   }
 
@@ -50,7 +64,38 @@ fn Search.try_join(edit self, pair: Pair, users: [Int]) {
   ]
 
   if not @estimate.apply_if_lower(changes) { return }
-  for at, index in users { @words[index].pieces = proposed[at] }
+  for at, index in users {
+    invariant @words.size == old @words.size
+    invariant every later in at..users.size {
+      @words.get(users[later]) == (old @words).get(users[later])
+    }
+
+    invariant every piece: PieceId {
+      uses_in(@words, piece)
+        == uses_in(old @words, piece) + gain_from_cut(
+          joined,
+          pair.first,
+          pair.second,
+          -joins_in(old @words, users[..at], pair, joined),
+          piece,
+        )
+    }
+
+    spec before = @words
+    @words[index].pieces = proposed[at]
+    prove every piece: PieceId {
+      uses_in(@words, piece)
+        == uses_in(before, piece) + gain_from_cut(
+          joined,
+          pair.first,
+          pair.second,
+          -before[index].joins(pair, joined),
+          piece,
+        )
+    } by {
+      joining_moves_uses(before[index], pair, joined, piece)
+    }
+  }
 }
 
 fn Word.pair_ending_at(self, at: Int) -> Pair {

@@ -2,9 +2,9 @@
 //
 // Every word starts whole. Three kinds of move then propose splits, going by rough costs, and
 // `Estimate.apply_if_lower` decides which are kept. The result is a local minimum.
-part joins, shared_parts, proofs/splits
+part joins, shared_parts, proofs/splits, proofs/uses, proofs/cuts
 
-import ./estimate { Change, Cost, Estimate, listing_cost, n_log_n, piece_cost }
+import ./estimate { Change, Cost, Estimate, gained, listing_cost, n_log_n, piece_cost }
 import ./symbols { Symbol }
 import ./tokens { max_token_size }
 import ./vocabulary { Piece, PieceId, Role, Vocabulary, role_at }
@@ -30,11 +30,20 @@ pub type Search {
 
 // `counts` says how often each word appears. `words` has them in the same order.
 pub fn Search.new(counts: Map<List<Symbol>, Int>) -> Search {
+  claim result.counts_match()
+
   var blanks = Estimate()
-  for _ in 0..vocabulary.blank_count { blanks.add_piece(0) }
+  for added in 0..vocabulary.blank_count {
+    invariant blanks.entries.size == added
+    invariant every entry in blanks.entries { entry.uses == 0 and entry.listing == listing_cost(0) }
+
+    blanks.add_piece(0)
+  }
 
   var search = Search { vocabulary: Vocabulary(), estimate: blanks, words: [] }
   for word, count in counts {
+    invariant search.counts_match()
+
     piece = search.intern(:stem, word)
     search.estimate.apply(Change { piece, uses: count })
     search.words.push(Word { symbols: word, count, pieces: [piece] })
@@ -44,10 +53,13 @@ pub fn Search.new(counts: Map<List<Symbol>, Int>) -> Search {
 }
 
 pub fn Search.run(edit self) {
+  proved require @counts_match()
+
+  claim @counts_match()
   claim improves(old self, self)
 
   loop {
-    invariant improves(old self, self)
+    invariant @counts_match() and improves(old self, self)
 
     before = @estimate.total()
     for word in 0..@words.size { @resplit(word) }
@@ -59,6 +71,17 @@ pub fn Search.run(edit self) {
   }
 }
 
+// The estimate counts each piece as often as the words' splits use it.
+spec fn Search.counts_match(self) -> Bool {
+  every piece: PieceId { @counted(piece) == uses_in(@words, piece) }
+}
+
+spec fn Search.counted(self, piece: PieceId) -> Int { @estimate.entries.get(piece)?.uses else 0 }
+
+spec fn uses_in(words: [Word], piece: PieceId) -> Int {
+  words.sum(word => word.count * word.pieces.count_of(piece))
+}
+
 // No word's split has changed, unless the estimate is lower for it.
 spec fn improves(before: Search, after: Search) -> Bool {
   after.estimate.total() < before.estimate.total()
@@ -67,6 +90,9 @@ spec fn improves(before: Search, after: Search) -> Bool {
 
 // Tries the cheapest split of one word, given how all the others are split.
 fn Search.resplit(edit self, index: Int) {
+  proved require @counts_match()
+
+  claim @counts_match()
   claim improves(old self, self)
 
   word = @words[index]
@@ -75,6 +101,7 @@ fn Search.resplit(edit self, index: Int) {
   while end > 0 {
     invariant 0 <= end <= word.symbols.size
       and spells(@vocabulary.pieces, pieces, word.symbols[end..])
+    invariant @counts_match()
 
     start = starts[end]
     piece = @intern(role_at(start), word.symbols[start..end])
@@ -88,6 +115,14 @@ fn Search.resplit(edit self, index: Int) {
 
   changes = word.pieces.map(piece => Change { piece, uses: -word.count })
     + pieces.map(piece => Change { piece, uses: word.count })
+  prove every piece: PieceId {
+    gained(changes, piece)
+      == word.count * pieces.count_of(piece) - word.count * word.pieces.count_of(piece)
+  } by {
+    each_use_is_counted(word.pieces, -word.count, piece)
+    each_use_is_counted(pieces, word.count, piece)
+  }
+
   if @estimate.apply_if_lower(changes) { @words[index].pieces = pieces }
 }
 
@@ -131,6 +166,7 @@ pub fn Search.uses(self, piece: PieceId) -> Int { @estimate.entries[piece].uses 
 
 fn Search.intern(edit self, role: Role, text: [Symbol]) -> PieceId {
   claim @words == old @words and @estimate.total() == (old @estimate).total()
+  claim every piece: PieceId { @counted(piece) == (old self).counted(piece) }
   claim @vocabulary.names(result, role, text)
     and (old @vocabulary.pieces).is_prefix_of(@vocabulary.pieces)
 
