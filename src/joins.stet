@@ -7,9 +7,6 @@ data Pair { first: PieceId, second: PieceId }
 fn Search.join_neighbors(edit self) {
   proved require @counts_match()
 
-  claim @counts_match()
-  claim improves(old self, self)
-
   for (pair, users) in @shared_pairs() { @try_join(pair, users) }
 }
 
@@ -38,9 +35,6 @@ fn Search.shared_pairs(self) -> List<(Pair, List<Int>)> {
 fn Search.try_join(edit self, pair: Pair, users: [Int]) {
   proved require @counts_match() and rises(users)
 
-  claim @counts_match()
-  claim improves(old self, self)
-
   first = @vocabulary.pieces[pair.first]
   joined = @intern(first.role, first.symbols + @vocabulary.pieces[pair.second].symbols)
   proposed = users.map(index => @words[index].with_joined(pair, joined))
@@ -65,33 +59,23 @@ fn Search.try_join(edit self, pair: Pair, users: [Int]) {
 
   if not @estimate.apply_if_lower(changes) { return }
   for at, index in users {
-    invariant @words.size == old @words.size
+    invariant are_same_words(old @words, @words)
     invariant every later in at..users.size {
       @words.get(users[later]) == (old @words).get(users[later])
     }
 
     invariant every piece: PieceId {
       uses_in(@words, piece)
-        == uses_in(old @words, piece) + gain_from_cut(
-          joined,
-          pair.first,
-          pair.second,
-          -joins_in(old @words, users[..at], pair, joined),
-          piece,
-        )
+        == uses_in(old @words, piece)
+          + gain_from_join(pair, joined, joins_in(old @words, users[..at], pair, joined), piece)
     }
 
     spec before = @words
     @words[index].pieces = proposed[at]
     prove every piece: PieceId {
       uses_in(@words, piece)
-        == uses_in(before, piece) + gain_from_cut(
-          joined,
-          pair.first,
-          pair.second,
-          -before[index].joins(pair, joined),
-          piece,
-        )
+        == uses_in(before, piece)
+          + gain_from_join(pair, joined, before[index].joins(pair, joined), piece)
     } by {
       joining_moves_uses(before[index], pair, joined, piece)
     }

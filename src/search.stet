@@ -28,9 +28,21 @@ pub type Search {
   // Each word's pieces add up to it.
   claim every word in @words { spells(@vocabulary.pieces, word.pieces, word.symbols) }
 
+  claim every method { are_same_words(old @words, @words) }
+
+  // A move keeps just the splits that it weighed, and only if they lower the estimate. The two
+  // exceptions are steps within a move.
+  claim every method except [intern, try_cuts] { @counts_match() and improves(old self, self) }
+
 // `counts` says how often each word appears. `words` has them in the same order.
 pub fn Search.new(counts: Map<List<Symbol>, Int>) -> Search {
   claim result.counts_match()
+  claim result.words.size == counts.size
+  claim every at, word in result.words {
+    word.symbols == counts.key_at(at)
+      and word.count == counts.value_at(at)
+      and word.pieces.size == 1
+  }
 
   var blanks = Estimate()
   for added in 0..vocabulary.blank_count {
@@ -55,11 +67,8 @@ pub fn Search.new(counts: Map<List<Symbol>, Int>) -> Search {
 pub fn Search.run(edit self) {
   proved require @counts_match()
 
-  claim @counts_match()
-  claim improves(old self, self)
-
   loop {
-    invariant @counts_match() and improves(old self, self)
+    invariant @counts_match() and improves(old self, self) and are_same_words(old @words, @words)
 
     before = @estimate.total()
     for word in 0..@words.size { @resplit(word) }
@@ -82,6 +91,13 @@ spec fn uses_in(words: [Word], piece: PieceId) -> Int {
   words.sum(word => word.count * word.pieces.count_of(piece))
 }
 
+// Only their splits may differ, so the estimate can't fall by losing a word.
+spec fn are_same_words(before: [Word], after: [Word]) -> Bool {
+  after.size == before.size and every at, word in after {
+    word.symbols == before[at].symbols and word.count == before[at].count
+  }
+}
+
 // No word's split has changed, unless the estimate is lower for it.
 spec fn improves(before: Search, after: Search) -> Bool {
   after.estimate.total() < before.estimate.total()
@@ -91,9 +107,6 @@ spec fn improves(before: Search, after: Search) -> Bool {
 // Tries the cheapest split of one word, given how all the others are split.
 fn Search.resplit(edit self, index: Int) {
   proved require @counts_match()
-
-  claim @counts_match()
-  claim improves(old self, self)
 
   word = @words[index]
   starts = @cheapest_starts(word)

@@ -17,9 +17,6 @@ type Halves = Map<PieceId, (PieceId, PieceId)>
 fn Search.split_shared(edit self, side: Side) {
   proved require @counts_match()
 
-  claim @counts_match()
-  claim improves(old self, self)
-
   var halves = Halves()
   for cuts in @cuts_by_shared_part(side) {
     invariant @words == old @words and @estimate.total() <= (old @estimate).total()
@@ -33,7 +30,7 @@ fn Search.split_shared(edit self, side: Side) {
 
   if halves.is_empty() { return }
   for done, edit word in @words {
-    invariant @words.size == old @words.size and @words[done..] == (old @words)[done..]
+    invariant are_same_words(old @words, @words) and @words[done..] == (old @words)[done..]
     invariant every piece: PieceId {
       uses_in(@words[..done], piece) == uses_after((old @words)[..done], halves.entry_list(), piece)
     }

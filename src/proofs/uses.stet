@@ -6,7 +6,7 @@ proof fn each_use_is_counted(pieces: [PieceId], uses: Int, piece: PieceId) {
     == uses * pieces.count_of(piece)
 }
 
-// What `piece` gains if this many uses of `whole` are cut into `pair`. A join undoes a cut.
+// What `piece` gains if this many uses of `whole` are cut into `first` and `second`.
 spec fn gain_from_cut(
   whole: PieceId,
   first: PieceId,
@@ -17,6 +17,11 @@ spec fn gain_from_cut(
   (if piece == first { uses } else { 0 })
     + (if piece == second { uses } else { 0 })
     - (if piece == whole { uses } else { 0 })
+}
+
+// A join undoes a cut.
+spec fn gain_from_join(pair: Pair, joined: PieceId, uses: Int, piece: PieceId) -> Int {
+  gain_from_cut(joined, pair.first, pair.second, -uses, piece)
 }
 
 spec fn rises(numbers: [Int]) -> Bool {
@@ -37,8 +42,7 @@ spec fn joins_in(words: [Word], users: [Int], pair: Pair, joined: PieceId) -> In
 proof fn each_join_saves_a_piece(pieces: [PieceId], pair: Pair, joined: PieceId, piece: PieceId) {
   spec after = after_join(pieces, pair, joined)
   claim after.count_of(piece)
-    == pieces.count_of(piece)
-      + gain_from_cut(joined, pair.first, pair.second, after.size - pieces.size, piece)
+    == pieces.count_of(piece) + gain_from_join(pair, joined, pieces.size - after.size, piece)
 
   if pieces.size > 0 {
     each_join_saves_a_piece(pieces[..pieces.size - 1], pair, joined, piece)
@@ -48,7 +52,7 @@ proof fn each_join_saves_a_piece(pieces: [PieceId], pair: Pair, joined: PieceId,
 proof fn joining_moves_uses(word: Word, pair: Pair, joined: PieceId, piece: PieceId) {
   claim word.count * after_join(word.pieces, pair, joined).count_of(piece)
     == word.count * word.pieces.count_of(piece)
-      + gain_from_cut(joined, pair.first, pair.second, -word.joins(pair, joined), piece)
+      + gain_from_join(pair, joined, word.joins(pair, joined), piece)
 
   each_join_saves_a_piece(word.pieces, pair, joined, piece)
 }
