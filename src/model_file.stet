@@ -35,6 +35,8 @@ pub fn write(model: Model) -> List<u8> {
 }
 
 pub fn read(file: [u8]) -> SavedModel {
+  claim if checksum.unseal(file, seed: 0) is none { fails }
+
   if not file.starts_with(magic) { fail Unreadable.not_a_model }
   body = checksum.unseal(file, seed: 0)?.strip_prefix(magic) else fail Unreadable.damaged
   model = get_model(body) catch _ { fail Unreadable.damaged }
