@@ -43,6 +43,16 @@ test "a packed poem comes back, to a file or to standard output" with scenarios 
   })
 }
 
+test "a long poem that isn't UTF-8 comes back through files" with scenarios {
+  with_model(() => {
+    long = concat([poem, [0xfd, 0, 0xff]]).repeat(2500)
+    write_file("long", long)
+    expect run_command("pack -m model long -o packed") == CommandResult {}
+    expect run_command("unpack -m model packed -o back") == CommandResult {}
+    expect read_file_bytes("back") == long
+  })
+}
+
 test "the pieces and a poem's splits can be shown" with scenarios {
   with_model(() => {
     expect run_command("pieces -m model")
@@ -89,8 +99,26 @@ test "no command writes over a file" with scenarios {
   })
 }
 
+test "unpacking doesn't write over a file either" with scenarios {
+  with_model(() => {
+    expect run_command("pack -m model poem -o packed") == CommandResult {}
+    target = each("sample", "model", "packed")
+    before = read_file_bytes(target)
+    outcome = run_command("unpack -m model packed -o {target}")
+    expect outcome.exit_code == 2 and outcome.stderr.contains("exists")
+    expect read_file_bytes(target) == before
+  })
+}
+
 test "whatever fails, an output is whole or absent" with scenarios {
   with_model(() => check_all_or_nothing(each("learn poem -o out", "pack -m model poem -o out")))
+}
+
+test "whatever fails, an unpacked poem is whole or absent" with scenarios {
+  with_model(() => {
+    expect run_command("pack -m model poem -o packed") == CommandResult {}
+    check_all_or_nothing("unpack -m model packed -o out")
+  })
 }
 
 test "of two commands with one output, only one writes it" with scenarios {

@@ -1,4 +1,5 @@
 import ./fixtures { model_of, sample_poems }
+import ./learning { Samples }
 
 fn check_round_trip(model: Model) {
   loaded = read(write(model)).model
@@ -13,6 +14,18 @@ test "the samples' model comes back, and is under half their size" {
 }
 
 test "any model comes back" (poems: List<Text>) { check_round_trip(model_of(poems)) }
+
+test "a model of any bytes and any vowel classes comes back" (
+  rules: List<Rule>,
+  poems: List<List<u8>>,
+) {
+  var classes = Harmony()
+  for rule in rules { _ = classes.add(rule) }
+
+  var samples = Samples(classes)
+  for poem in poems { samples.add(poem) }
+  check_round_trip(samples.learn().model)
+}
 
 fn small_file() -> List<u8> { write(model_of(["Güller, gül yollar yol.\n".repeat(20)])) }
 
@@ -36,4 +49,11 @@ test "a forged file with a good checksum doesn't crash the reader" (position: u1
   content.truncate(content.size - checksum.size)
   content[Int(position) % content.size] = byte
   _ = read(checksum.seal(content, seed: 0)) catch _ { return }
+}
+
+test "an alphabet that the speller has no room for is refused" {
+  var encoder = Encoder()
+  put_harmony(edit encoder, Harmony())
+  put_alphabet(edit encoder, List.filled_by(max_alphabet_size + 1, at => Symbol(at)))
+  expect read(checksum.seal(concat([magic, encoder.finish()]), seed: 0)) fails :damaged
 }

@@ -56,3 +56,18 @@ test "an empty piece is refused" {
   var decoder = Decoder(bytes)
   expect speller_of("").get(edit decoder, :stem) fails Malformed {}
 }
+
+test "a piece of more than 80 symbols is refused" {
+  speller = speller_of("gül")
+  letter = symbols.of_char('l')
+  var encoder = Encoder(), context = Context(:stem)
+  for _ in 0..81 {
+    speller.put_next(edit encoder, context, letter)
+    context = speller.after(context, letter)
+  }
+
+  speller.put_next(edit encoder, context, none)
+  bytes = encoder.finish()
+  var decoder = Decoder(bytes)
+  expect speller.get(edit decoder, :stem) fails Malformed {}
+}

@@ -23,3 +23,9 @@ test "a mistake is reported with its line" {
 
   expect parse("A: e after e\n\nA: a after a e") fails BadLine { number: 3, problem: :repeated }
 }
+
+// The proof that endings fold alike needs this of the classes.
+test "no two Turkish classes take the same vowel in the same place" {
+  rules = turkish().rules()
+  expect Set.of(rules.map(rule => (rule.previous, rule.vowel))).size == rules.size
+}
