@@ -86,8 +86,6 @@ fn base_sums(roles: [Role], counts: [Counts], is_word_due: Bool) -> List<Int> {
 
   var sums: List<Int> = [0]
   for piece, own in counts {
-    invariant is_base(sums, piece)
-
     in_place = i128(own.base) * use_weight + use_weight / 2
     weight = if is_in_place(roles, piece, is_word_due) { in_place } else { 1 }
     sums.push(checked_total(sums[piece] + weight))
@@ -108,7 +106,6 @@ fn Row.new(counts: Counts, base: Int, base_total: Int) -> Row {
   var sums: List<Int> = [0]
   for at, follower in counts.followers {
     invariant if base_total > 0 { is_running_total(sums, at) }
-    invariant sums.size == at + 1
 
     sums.push(checked_total(sums[at] + i128(follower.count) * scale))
   }
@@ -134,7 +131,6 @@ pub fn Chain.share(self, previous: PieceId, piece: PieceId) -> Share {
   claim result.start == @start(previous, piece) and result.end == @start(previous, piece + 1)
   claim result.total == @rows[previous].total
 
-  proof shares_are_in_order(self, previous, piece, piece + 1)
   row = @rows[previous]
   base = @bases[row.base]
   earlier = row.followers.partition_point(follower => follower < piece)

@@ -53,9 +53,6 @@ pub fn Harmony.fold(self, text: [Symbol]) -> List<Symbol> {
   for at, symbol in text {
     invariant @unfolded(folded) == text[..at] and previous == @last_vowel(folded)
     invariant folded.size == at and previous == @vowel_before(text, at)
-    invariant every done in 0..at {
-      @folds_to(@vowel_before(text, done), text[done], folded[done])
-    }
 
     folded.push(@fold_symbol(previous, symbol))
     previous = @vowel_after(previous, symbol)
@@ -178,10 +175,4 @@ pub proof fn endings_fold_alike(classes: Harmony, a: [Symbol], b: [Symbol], size
   }
 
   claim classes.fold(a)[a.size - size..] == classes.fold(b)[b.size - size..]
-
-  prove every at in 0..size {
-    classes.fold(a)[a.size - size + at] == classes.fold(b)[b.size - size + at]
-  } by {
-    prove classes.are_alike(a, a.size - size + at, b, b.size - size + at)
-  }
 }

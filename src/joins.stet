@@ -90,9 +90,7 @@ fn Word.with_joined(self, pair: Pair, joined: PieceId) -> List<PieceId> {
   claim result == after_join(@pieces, pair, joined)
 
   var pieces = List<PieceId>()
-  for at, piece in @pieces {
-    invariant pieces == after_join(@pieces[..at], pair, joined)
-
+  for piece in @pieces {
     if piece == pair.second and pieces.last() == pair.first {
       pieces[pieces.size - 1] = joined
     } else {

@@ -140,11 +140,7 @@ pub fn Decoder.new(bytes: [u8]) -> Decoder {
   claim if succeeds { result.bytes == bytes and result.done.size == 0 }
 
   var offset = 0
-  for at in 0..window_bytes {
-    invariant offset == padded_value(bytes, at)
-
-    offset = offset * 256 + padded_byte(bytes, at)
-  }
+  for at in 0..window_bytes { offset = offset * 256 + padded_byte(bytes, at) }
 
   Decoder { bytes, at: window_bytes, offset, range: full_range }
 }

@@ -181,6 +181,7 @@ fn Lattice.cheapest_path(self, model: Model, word: [Symbol], next: PieceId) -> L
 
   var path = List<Segment>(), step = @cheapest_step(model, word.size, next)
   while step.start > 0 {
+    // The path so far spells the end of the word.
     invariant is_linked(step, word.size + 1, @ending_at)
       and joined_backward(path) == word[step.start..]
 

@@ -21,7 +21,6 @@ fn Search.split_shared(edit self, side: Side) {
   for cuts in @cuts_by_shared_part(side) {
     invariant @words == old @words and @estimate.total() <= (old @estimate).total()
     invariant halves.is_empty() or @estimate.total() < (old @estimate).total()
-    invariant are_halves(halves, @vocabulary.pieces)
     invariant @counts_match_after(halves)
       and (old @vocabulary.pieces).is_prefix_of(@vocabulary.pieces)
 
@@ -50,8 +49,6 @@ fn Search.cuts_by_shared_part(self, side: Side) -> List<List<Cut>> {
 
   var by_part = Map<(Role, [Symbol]), List<Cut>>()
   for done, piece in in_use {
-    invariant are_grouped(@vocabulary.pieces, by_part, side, in_use[done..])
-
     for at in 1..@size(piece) {
       invariant are_grouped(@vocabulary.pieces, by_part, side, in_use[done..])
 

@@ -139,7 +139,6 @@ pub fn Speller.get(self, edit decoder: Decoder, role: Role, known: [Symbol] = []
 
   var text = copy known, context = @context_after(role, known)
   loop {
-    invariant decoder.bytes == old decoder.bytes
     invariant every written: List<Symbol> {
       if @is_next(old decoder, role, written, known) {
         text.is_prefix_of(written)

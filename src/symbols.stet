@@ -37,9 +37,7 @@ pub fn to_bytes(symbols: [Symbol]) -> List<u8> {
   claim result == bytes_of(symbols)
 
   var bytes = List<u8>()
-  for at, symbol in symbols {
-    invariant bytes == bytes_of(symbols[..at])
-
+  for symbol in symbols {
     if symbol < 0x80 {
       bytes.push(u8(symbol))
     } else if symbol < 0x800 {

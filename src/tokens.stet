@@ -13,8 +13,6 @@ pub fn split(folded: [Symbol]) -> List<Token> {
 
   var tokens = List<Token>(), rest = folded
   while not rest.is_empty() {
-    invariant joined(tokens) + rest == folded
-
     token = first_token(rest.first_items(max_token_size))
     tokens.push(token)
     rest = rest[token.symbols.size..]

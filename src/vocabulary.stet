@@ -81,8 +81,6 @@ pub fn Vocabulary.find(self, role: Role, symbols: [Symbol]) -> PieceId? {
 
   var node = root(role)
   for at, symbol in symbols {
-    invariant node_for(@trie, role, symbols[..at]) == node
-
     proof prefixes_have_nodes(@trie, role, symbols, at + 1)
     node = try @trie.position(edge(node, symbol))
   }

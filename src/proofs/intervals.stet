@@ -98,7 +98,6 @@ pub proof fn earlier_choices_are_kept(bytes: [u8], first: [Share], more: [Share]
   if more.last() is some(last) {
     fewer = more[..more.size - 1]
     earlier_choices_are_kept(bytes, first, fewer)
-    prove (first + more)[..first.size + more.size - 1] == first + fewer
     widening_only_changes_units(interval_of(first + fewer).narrowed(last), bytes)
   }
 }
@@ -120,10 +119,6 @@ proof fn changing_a_byte(bytes: [u8], at: Int, byte: u8) {
 
 proof fn padding_scales(bytes: [u8]) {
   claim padded_value(bytes, bytes.size + window_bytes - 1) == big_endian(bytes) * min_range
-
-  prove every size in 0..=bytes.size { padded_value(bytes, size) == big_endian(bytes[..size]) }
-
-  unfold padded_value(bytes, bytes.size + window_bytes - 1) 7
 }
 
 // A first choice among 256 is the first byte.
@@ -132,6 +127,4 @@ pub proof fn the_first_byte_is_in_its_share(bytes: [u8], share: Share) {
 
   claim begins_with(bytes, [share])
     == (bytes.first() is some(byte) and share.start <= byte < share.end)
-
-  unfold padded_value(bytes, window_bytes) 8
 }

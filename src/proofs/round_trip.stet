@@ -123,7 +123,6 @@ proof fn the_next_segment_follows(
   if split.segments.get(count) is some(segment) {
     a_body_begins_with_its_segments(split, count + 1, decoder.bytes, model)
     shares = segment_shares(previous, segment, model)
-    prove decoder.has_next(shares)
     range_coder.earlier_choices_are_kept(decoder.bytes, decoder.done + [shares[0]], shares[1..])
   }
 }

@@ -45,6 +45,7 @@ proof fn shares_are_in_order(mix: Mix, earlier: Int, later: Int) {
 
   claim 0 <= mix.start(earlier) < mix.start(later) <= mix.total
 
+  // None of the three contexts takes weight away, and each slot adds `overall.scale` besides.
   counts_only_add(mix.two, earlier, later)
   counts_only_add(mix.one, earlier, later)
   counts_only_add(mix.overall, earlier, later)

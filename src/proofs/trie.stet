@@ -54,8 +54,6 @@ proof fn paths_are_kept(before: Trie, after: Trie, pieces: [Piece], role: Role, 
   } by {
     path_is_kept(before, after, piece.role, piece.symbols)
   }
-
-  path_is_kept(before, after, role, symbols)
 }
 
 proof fn one_path_to(

@@ -72,6 +72,8 @@ proof fn the_next_piece_is_found(
   }
 
   range_coder.the_point_is_in_the_next_share(decoder, chain.share(previous, piece))
+
+  // The shares don't overlap, so no other piece's has this point.
   if 0 <= point < total {
     found = chain.piece_at(previous, point)
     if found + 1 < piece { shares_are_in_order(chain, previous, found + 1, piece) }
