@@ -7,6 +7,10 @@
   model and no other poem.
 - Should endings that differ in a consonant, such as -da and -ta, be one piece too? SPEC.md names
   only vowel harmony, so they're two.
+- Should harmony carry on where a word changes case, as in İZMİR'de and VAN'da? Today it starts
+  again, so those two endings aren't one piece, which falls short of rule 3. They still come back
+  exactly. Changing it needs a new version of the format, or copies of the program that people
+  already have would misread new poems.
 
 ## Rules that always hold
 1. Every poem comes back byte for byte, with its line breaks, its dotted and dotless letters, and
@@ -25,6 +29,9 @@
 - Capitals pair up the Turkish way, whatever the vowel classes are.
 - Harmony starts again in each word, and carries on past an apostrophe. A letter that no rule comes
   after is passed over.
+- Harmony also starts again at a capital that follows a small letter, and at a small letter that
+  follows two or more capitals.
+- If two classes take the same vowel in the same place, that vowel belongs to the first one listed.
 - Harmony is folded in stems too, so `pieces` lists deniz as denIz.
 - The estimate counts each piece by how common it is, and not by the piece before it. It leaves out
   spaces and punctuation, which no split changes.
