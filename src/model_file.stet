@@ -6,6 +6,7 @@
 //
 // Each list starts with its size. A piece is written as how many symbols it shares with the one
 // before, and then the others. The speller learns each piece as soon as it's been written or read.
+import crc
 import ./chain { Chain, Counts, Follower }
 import ./checksum
 import ./harmony { Class, Harmony, Rule, Vowel }
@@ -36,6 +37,9 @@ pub fn write(model: Model) -> List<u8> {
 
 pub fn read(file: [u8]) -> SavedModel {
   claim if checksum.unseal(file, seed: 0) is none { fails }
+  claim if succeeds and checksum.unseal(file, seed: 0) is some(content) {
+    result.id == crc.crc32(0, content)
+  }
 
   if not file.starts_with(magic) { fail Unreadable.not_a_model }
   body = checksum.unseal(file, seed: 0)?.strip_prefix(magic) else fail Unreadable.damaged
