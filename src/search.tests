@@ -137,3 +137,38 @@ test "a piece can be both half of a cut and a candidate for one" {
   side = each(Side.all)
   check_move(edit search, (edit state) => state.split_shared(side))
 }
+
+// The splits that save nothing, since the size would be no greater with that word left whole.
+fn Search.unpaid_splits(self) -> List<Text> {
+  var unpaid = List<Text>()
+  for at, word in @words {
+    if word.pieces.size == 1 { continue }
+
+    var other = copy self
+    other.words[at].pieces = [other.intern(:stem, word.symbols)]
+    if other.plain_bits() <= @plain_bits() { unpaid.push(@splits()[at]) }
+  }
+
+  unpaid
+}
+
+test "a split that later moves have made a loss isn't kept" {
+  counts: List<(Text, Int)> = [
+    ("gözde", 6),
+    ("gönülden", 5),
+    ("gönülleri", 1),
+    ("ev", 9),
+    ("gönül", 4),
+    ("evin", 3),
+    ("evleri", 5),
+    ("kuşları", 3),
+    ("gözümüz", 4),
+    ("deniz", 3),
+    ("kuşda", 3),
+  ]
+
+  var search = search_of(counts.map(((word, count)) => "{word} ".repeat(count)).join(""))
+  search.run()
+  expect search.unpaid_splits() == []
+  expect search.splits().has("ev-lArI")
+}
