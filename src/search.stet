@@ -67,6 +67,9 @@ pub fn Search.new(counts: Map<List<Symbol>, Int>) -> Search {
 pub fn Search.run(edit self) {
   proved require @counts_match()
 
+  // Every split that's kept lowers the estimate, given how all the other words end up.
+  claim every at in 0..@words.size { @is_settled(at) }
+
   loop {
     invariant @counts_match() and improves(old self, self) and are_same_words(old @words, @words)
 
@@ -102,6 +105,25 @@ spec fn are_same_words(before: [Word], after: [Word]) -> Bool {
 spec fn improves(before: Search, after: Search) -> Bool {
   after.estimate.total() < before.estimate.total()
     or (after.estimate.total() == before.estimate.total() and after.words == before.words)
+}
+
+// The word is one piece, or the estimate would be higher if it were and no other word changed.
+spec fn Search.is_settled(self, at: Int) -> Bool {
+  require 0 <= at < @words.size
+
+  @words[at].pieces.size == 1 or any whole: PieceId {
+    @vocabulary.names(whole, :stem, @words[at].symbols) and any other: Estimate {
+      @is_estimate_for(other, @words.with_item_at(at, Word { ..@words[at], pieces: [whole] }))
+        and other.total() > @estimate.total()
+    }
+  }
+}
+
+// `other` has the same listings as the search's own estimate, and counts the pieces of `words`.
+spec fn Search.is_estimate_for(self, other: Estimate, words: [Word]) -> Bool {
+  other.entries.size == @estimate.entries.size and every piece, entry in other.entries {
+    entry.listing == @estimate.entries[piece].listing and entry.uses == uses_in(words, piece)
+  }
 }
 
 // Tries the cheapest split of one word, given how all the others are split.
