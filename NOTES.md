@@ -23,7 +23,10 @@
 7. A command never writes over a file, and one that fails leaves no half-written file.
 
 ## Other rules
-- The same samples and vowel classes, in the same order, give the same model.
+- The same samples and vowel classes, in the same order, give the same model. Another release may
+  learn a different one, so a lost model can't always be made again.
+- Rule 4 weighs a word's split against the whole word, and a tie goes to the whole word. One of a
+  word's several cuts may not pay by itself.
 - A poem needn't be UTF-8, and it's never normalized. Only UTF-8 with whole letters, such as ü and
   not u with a combining mark, packs well.
 - Capitals pair up the Turkish way, whatever the vowel classes are.

@@ -54,20 +54,36 @@ pub fn Estimate.total(self) -> Cost { @pieces_cost + n_log_n(@uses) }
 
 // Makes the changes if together they lower the total, and says whether they did.
 pub fn Estimate.apply_if_lower(edit self, changes: [Change]) -> Bool {
-  claim if result { @total() < (old self).total() } else { @total() == (old self).total() }
-  claim @entries.size == old @entries.size
-  claim every piece in 0..@entries.size {
-    @entries[piece].uses
-        == (old @entries)[piece].uses + if result { gained(changes, piece) } else { 0 }
-      and @entries[piece].listing == (old @entries)[piece].listing
+  claim if result {
+    @is_after(old self, changes) and @total() < (old self).total()
   }
 
-  before = @total()
+  claim if not result { identical(self, old self) }
+
+  @apply_if_at_most(changes, @total() - 1)
+}
+
+// Makes the changes if together they leave a total of at most `limit`, and says whether they did.
+pub fn Estimate.apply_if_at_most(edit self, changes: [Change], limit: Cost) -> Bool {
+  claim if result { @is_after(old self, changes) and @total() <= limit }
+  claim if not result { identical(self, old self) }
+  claim result
+    or any tried: Estimate { tried.is_after(old self, changes) and tried.total() > limit }
+
   @apply_all(changes, 1)
-  if @total() < before { return true }
+  if @total() <= limit { return true }
+  spec tried = self
   @apply_all(changes, -1)
   prove @entries == old @entries
+  prove tried.is_after(old self, changes)
   false
+}
+
+pub spec fn Estimate.is_after(self, before: Estimate, changes: [Change]) -> Bool {
+  @entries.size == before.entries.size and every piece in 0..@entries.size {
+    @entries[piece].uses == before.entries[piece].uses + gained(changes, piece)
+      and @entries[piece].listing == before.entries[piece].listing
+  }
 }
 
 fn Estimate.apply_all(edit self, changes: [Change], sign: Int) {

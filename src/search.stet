@@ -1,7 +1,8 @@
 // Searches for the splits of a set of words that give the lowest estimated size.
 //
 // Every word starts whole. Three kinds of move then propose splits, going by rough costs, and
-// `Estimate.apply_if_lower` decides which are kept. The result is a local minimum.
+// `Estimate.apply_if_lower` decides which are kept. A later move can take away what an earlier
+// split saved, so at the end each split has to show that it still pays.
 part joins, shared_parts, proofs/splits, proofs/uses, proofs/cuts
 
 import ./estimate { Change, Cost, Estimate, gained, listing_cost, n_log_n, piece_cost }
@@ -79,8 +80,10 @@ pub fn Search.run(edit self) {
     @split_shared(:ending)
     @split_shared(:beginning)
     @join_neighbors()
-    if before - @estimate.total() <= before / convergence { return }
+    if before - @estimate.total() <= before / convergence { break }
   }
+
+  @undo_unpaid_splits()
 }
 
 // The estimate counts each piece as often as the words' splits use it.
@@ -101,10 +104,11 @@ spec fn are_same_words(before: [Word], after: [Word]) -> Bool {
   }
 }
 
-// No word's split has changed, unless the estimate is lower for it.
+// The estimate hasn't risen, and no word has a new split unless it has fallen.
 spec fn improves(before: Search, after: Search) -> Bool {
   after.estimate.total() < before.estimate.total()
-    or (after.estimate.total() == before.estimate.total() and after.words == before.words)
+    or (after.estimate.total() == before.estimate.total()
+      and every at, word in after.words { word.pieces.size == 1 or before.words.get(at) == word })
 }
 
 // The word is one piece, or the estimate would be higher if it were and no other word changed.
@@ -148,17 +152,56 @@ fn Search.resplit(edit self, index: Int) {
 
   if pieces == word.pieces { return }
 
-  changes = word.pieces.map(piece => Change { piece, uses: -word.count })
-    + pieces.map(piece => Change { piece, uses: word.count })
-  prove every piece: PieceId {
-    gained(changes, piece)
-      == word.count * pieces.count_of(piece) - word.count * word.pieces.count_of(piece)
+  if @estimate.apply_if_lower(word.changes_to(pieces)) { @words[index].pieces = pieces }
+}
+
+// Undoing one split can make another a loss, so this goes on until none is.
+fn Search.undo_unpaid_splits(edit self) {
+  proved require @counts_match()
+
+  claim every at in 0..@words.size { @is_settled(at) }
+
+  loop {
+    invariant @counts_match() and improves(old self, self) and are_same_words(old @words, @words)
+
+    var has_changed = false
+    for index in 0..@words.size {
+      invariant @counts_match() and improves(old self, self) and are_same_words(old @words, @words)
+      invariant has_changed or every at in 0..index { @is_settled(at) }
+
+      if @undo_if_unpaid(index) { has_changed = true }
+    }
+
+    if not has_changed { return }
+  }
+}
+
+// Makes a split word whole again unless that raises the estimate, and says whether it did.
+fn Search.undo_if_unpaid(edit self, index: Int) -> Bool {
+  proved require @counts_match() and 0 <= index < @words.size
+
+  claim result or (identical(self, old self) and @is_settled(index))
+
+  word = @words[index]
+  if word.pieces.size == 1 { return false }
+
+  whole = @vocabulary.find(:stem, word.symbols) else panic("every word starts as a stem")
+  is_undone = @estimate.apply_if_at_most(word.changes_to([whole]), @estimate.total())
+  if is_undone { @words[index].pieces = [whole] }
+  is_undone
+}
+
+// How the pieces' uses change if the word is split into these instead.
+fn Word.changes_to(self, pieces: [PieceId]) -> List<Change> {
+  claim every piece: PieceId {
+    gained(result, piece) == @count * pieces.count_of(piece) - @count * @pieces.count_of(piece)
   } by {
-    each_use_is_counted(word.pieces, -word.count, piece)
-    each_use_is_counted(pieces, word.count, piece)
+    each_use_is_counted(@pieces, -@count, piece)
+    each_use_is_counted(pieces, @count, piece)
   }
 
-  if @estimate.apply_if_lower(changes) { @words[index].pieces = pieces }
+  @pieces.map(piece => Change { piece, uses: -@count })
+    + pieces.map(piece => Change { piece, uses: @count })
 }
 
 // For each prefix of the word, finds where the last piece of its cheapest split starts.

@@ -172,3 +172,16 @@ test "a split that later moves have made a loss isn't kept" {
   expect search.unpaid_splits() == []
   expect search.splits().has("ev-lArI")
 }
+
+test "a split that only ties with the whole word isn't kept" {
+  var search = search_of("ev ".repeat(126) + "evler ".repeat(25))
+  whole = search.estimate.total()
+  suffix = search.intern(:suffix, symbols.from_bytes("lAr"))
+  pieces = [search.words[0].pieces[0], suffix]
+  for change in search.words[1].changes_to(pieces) { search.estimate.apply(change) }
+  search.words[1].pieces = pieces
+  expect search.splits() == ["ev", "ev-lAr"] and search.estimate.total() == whole
+
+  search.run()
+  expect search.splits() == ["ev", "evlAr"] and search.estimate.total() == whole
+}
