@@ -28,6 +28,12 @@ test "capitals take part in harmony" {
   expect fold("İLIK", turkish()) == [capitals.all_capitals] + from_bytes("ilık")
 }
 
+test "harmony passes an apostrophe after a word's first capital" {
+  expect fold("O'NUN", turkish()) == [capitals.all_capitals] + from_bytes("o'nIn")
+  expect fold("A’DAN", turkish()) == [capitals.all_capitals] + from_bytes("a’dAn")
+  expect fold("O'nun", turkish()) == [capitals.one_capital] + from_bytes("o'nIn")
+}
+
 test "a vowel that no rule follows is passed over, as Finnish needs" {
   finnish = vowel_classes.parse("A: a after a o u\nA: ä after ä ö y")
   expect fold("kotissa äidissä", finnish) == from_bytes("kotissA äidissA")
