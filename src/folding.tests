@@ -78,6 +78,40 @@ test "any text folds as Turkish grammar says" (picks: List<u8>) {
   expect folds_to(text, plain_fold(text))
 }
 
+// The text in small letters, with a hyphen wherever NOTES.md has a change of case restart harmony.
+fn small_with_restarts(text: Str) -> Text {
+  var small = "", is_after_small = false, capitals_before = 0
+  for letter in text.chars {
+    if "AEIİOL".char_list().find(letter) is some(at) {
+      if is_after_small { small.push('-') }
+      small.push_char("aeıiol".char_list()[at])
+      is_after_small = false
+      capitals_before += 1
+      continue
+    }
+
+    if is_among(letter, "aeıiol") and capitals_before >= 2 { small.push('-') }
+    small.push_char(letter)
+    if is_among(letter, "aeıiol ") {
+      is_after_small = letter != ' '
+      capitals_before = 0
+    }
+  }
+
+  small
+}
+
+test "capitals change how a word folds only where its case changes" (picks: List<u8>) {
+  letters = "AEIİOLaeıiol'’ß\u{327} ".char_list()
+  var text = ""
+  for pick in picks { text.push_char(letters[Int(pick) % letters.size]) }
+
+  folded = fold(text, turkish())
+  expect folded.filter(symbol => symbol < first_mark)
+    == from_bytes(plain_fold(small_with_restarts(text)).replace("-", ""))
+  expect unfold(folded, turkish()) == text.bytes
+}
+
 test "where two classes take the same vowel, the one that's listed first has it" {
   hungarian = vowel_classes.parse("A: a after a\nA: e after e\nO: o after a\nO: e after e")
   expect fold("falhoz kerthez", hungarian) == from_bytes("falhOz kerthAz")
