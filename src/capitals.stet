@@ -21,7 +21,7 @@ pub fn fold(text: [Symbol]) -> List<Symbol> {
   for at, symbol in text {
     invariant unfolded(folded) == text[..at] and mode == mode_after(folded) and mode != :one
 
-    if mark_before(symbol, text.get(at + 1), mode) is some(mark) {
+    if mark_before(symbol, text[at + 1..], mode) is some(mark) {
       folded.push(mark)
       mode = mode.after(mark)
     }
@@ -52,13 +52,24 @@ pub fn unfold(folded: [Symbol]) -> List<Symbol> {
   text
 }
 
-fn mark_before(symbol: Symbol, next: Symbol?, mode: Mode) -> Symbol? {
+// A mark inside a word restarts its harmony, so one only goes where the case changes.
+fn mark_before(symbol: Symbol, rest: [Symbol], mode: Mode) -> Symbol? {
   if mode == :all {
-    return if to_capital(symbol) != symbol { no_capitals } else { none }
+    return if is_small(symbol) { no_capitals } else { none }
   }
 
   if not is_capital(symbol) { return none }
-  if next is some(following) and is_capital(following) { all_capitals } else { one_capital }
+  if goes_on_in_capitals(rest) { all_capitals } else { one_capital }
+}
+
+// Looks past whatever in the word has no case, such as the apostrophe in O'NUN.
+fn goes_on_in_capitals(rest: [Symbol]) -> Bool {
+  for symbol in rest {
+    if is_capital(symbol) { return true }
+    if is_small(symbol) or ends_word(symbol) { return false }
+  }
+
+  false
 }
 
 fn Mode.after(self, symbol: Symbol) -> Mode {
@@ -67,6 +78,8 @@ fn Mode.after(self, symbol: Symbol) -> Mode {
 }
 
 pub fn is_capital(symbol: Symbol) -> Bool { to_small(symbol) != symbol }
+
+fn is_small(symbol: Symbol) -> Bool { to_capital(symbol) != symbol }
 
 // Knows the letters of Turkish and of Latin-1, and leaves any other symbol as it is.
 fn to_small(symbol: Symbol) -> Symbol {
