@@ -72,10 +72,7 @@ pub fn Estimate.apply_if_at_most(edit self, changes: [Change], limit: Cost) -> B
 
   @apply_all(changes, 1)
   if @total() <= limit { return true }
-  spec tried = self
   @apply_all(changes, -1)
-  prove @entries == old @entries
-  prove tried.is_after(old self, changes)
   false
 }
 

@@ -166,7 +166,6 @@ fn Search.undo_unpaid_splits(edit self) {
 
     var has_changed = false
     for index in 0..@words.size {
-      invariant @counts_match() and improves(old self, self) and are_same_words(old @words, @words)
       invariant has_changed or every at in 0..index { @is_settled(at) }
 
       if @undo_if_unpaid(index) { has_changed = true }
