@@ -8,19 +8,27 @@
 - Should endings that differ in a consonant, such as -da and -ta, be one piece too? SPEC.md names
   only vowel harmony, so they're two.
 - Should harmony carry on where a word changes case, as in İZMİR'de and VAN'da? Today it starts
-  again, so those two endings aren't one piece, which falls short of rule 3. They still come back
-  exactly. Changing it needs a new version of the format, or copies of the program that people
-  already have would misread new poems.
+  again, so those two endings aren't one piece, which falls short of SPEC.md. They still come back
+  exactly, and took up to 2 bytes more than İZMİR'DE in trials. Changing it needs a new version of
+  the format, whose models the copies that people already have couldn't read.
+- Should vowel classes that overlap be refused? Hungarian -hoz/-hez and -ban/-ben both take e after
+  e. Today the first class listed gets that vowel, so -hoz and -hez may be two pieces. The Turkish
+  classes don't overlap.
+- Should there be a limit on the size of a loaded model, or of an unpacked poem? Today there's none,
+  since SPEC.md gives none and any limit refuses some real files. A forged model of 14 KB took
+  1.2 GB to load, and that grows as the square of its size. It matters if strangers' files are
+  unpacked, as on a website.
 
 ## Rules that always hold
 1. Every poem comes back byte for byte, with its line breaks, its dotted and dotless letters, and
    its words that break harmony.
 2. Any poem can be packed with any model, however unfamiliar its words are.
-3. Endings that differ only by vowel harmony are one piece.
+3. Endings that differ only by vowel harmony are one piece, except where a word changes case or
+   vowel classes overlap (see the open questions).
 4. A split is kept only when it lowers the estimated size of the vocabulary and the text together.
 5. A packed poem can be read with the model alone.
 6. A damaged file, or the wrong model, is refused, and doesn't give a wrong poem.
-7. A command never writes over a file, and one that fails leaves no half-written file.
+7. A command never writes over a file, and its output file is never half written.
 
 ## Other rules
 - The same samples and vowel classes, in the same order, give the same model. Another release may
@@ -34,9 +42,12 @@
   after is passed over.
 - Harmony also starts again at a capital that follows a small letter, and at a small letter that
   follows two or more capitals.
-- If two classes take the same vowel in the same place, that vowel belongs to the first one listed.
 - Harmony is folded in stems too, so `pieces` lists deniz as denIz.
 - The estimate counts each piece by how common it is, and not by the piece before it. It leaves out
   spaces and punctuation, which no split changes.
 - A run of more than 80 letters is handled as several words.
 - A damaged poem and the wrong model get the same message, since one checksum covers both.
+- A command that's killed or interrupted as it writes may leave a hidden file, `.NAME.….saving~`,
+  beside its output. The next command that writes NAME removes it.
+- `learn` saves the model before it prints its summary. If it can't print, it exits with 2, and the
+  model is there and whole.
