@@ -1,7 +1,8 @@
 # Saved files
 
-The files in v1/ were written by the first release, and stand for those that people already have.
+The files in v1/ were written by earlier releases, and stand for those that people already have.
 src/packing.tests unpacks each `MODEL.POEM.verse` with `MODEL.model`, and expects `MODEL.POEM.txt`.
+It also packs each poem again, and expects the same bytes.
 
 **Never make them again.** If one can't be read, nor can people's own poems. A new format needs a new
 version in the model file's first four bytes, and a folder of its own here.
@@ -11,4 +12,5 @@ version in the model file's first four bytes, and a folder of its own here.
 | folk | poems/samples | every rule of Turkish harmony, circumflexes, both apostrophes, each kind of capital, bytes outside UTF-8, runs of over 80 symbols, a stored poem and an empty one |
 | large | counts over 65,536, followers that reach the cap on their weight, a full alphabet and a piece of 80 letters | pieces in and out of their usual order |
 | finnish | three vowel classes that aren't the built-in ones | vowels that harmony passes over |
+| hungarian | two classes that overlap | one ending as two pieces, and a word that changes case |
 | blank | no pieces at all | only spelling |

@@ -1,4 +1,4 @@
-// The sample poems and their model, for the tests of several modules.
+// The sample poems, their model and the saved files, for the tests of several modules.
 import ./learning { Samples }
 import ./model { Model }
 import ./vowel_classes
@@ -14,3 +14,10 @@ pub fn samples_of(poems: [Text]) -> Samples {
 }
 
 pub fn model_of(poems: [Text]) -> Model { samples_of(poems).learn().model }
+
+const saved_files = embed "../golden/"
+
+pub fn saved_file(name: Str) -> [u8] {
+  (_, bytes) = saved_files.first_where(((found, _)) => found == name) else panic("it's in golden/")
+  bytes
+}

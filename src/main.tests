@@ -3,6 +3,7 @@ import server/scenarios {
   CommandResult, check_all_or_nothing, check_concurrent, read_file, read_file_bytes, run_command,
   write_file,
 }
+import ./fixtures { saved_file }
 
 const sample = "Çiçek çiçekler, yaprak yapraklar\nDeniz denizler, bulut bulutlar\n"
 const poem = "IŞIK denizler,\r\nİnce saatler"
@@ -71,6 +72,24 @@ test "the vowel classes decide which endings are one piece" with scenarios {
     expect run_command("learn sample --vowels bad -o other")
       == refusal(1, "bad, line 2: a vowel is one small letter")
     expect read_file_bytes("other") is none
+  })
+}
+
+test "with a version 1 model, harmony starts again where a word changes case" with scenarios {
+  with_model(() => {
+    write_file("old", saved_file("v1/blank.model"))
+    expect run_command("split -m old", input: "İZMİR'de VAN'da evLERde")
+      == CommandResult { stdout: "[izmIr]'[de] [van]'[da] [ev][ler][de]" }
+  })
+}
+
+test "a version 1 model may have classes that overlap" with scenarios {
+  with_model(() => {
+    write_file("old", saved_file("v1/hungarian.model"))
+    expect run_command("split -m old", input: "hathoz kerthez")
+      == CommandResult { stdout: "hat-hOz kert-hAz" }
+    expect run_command("pieces -m old")
+      == CommandResult { stdout: "asztAl\nembAr\nfal\nhat\nkert\n-bAn\n-hAz\n-hOz\n" }
   })
 }
 

@@ -1,5 +1,5 @@
 import codec
-import ./fixtures { model_of, sample_poems }
+import ./fixtures { model_of, sample_poems, saved_file }
 
 fn saved_model(poems: [Text]) -> SavedModel { model_file.read(model_file.write(model_of(poems))) }
 
@@ -83,14 +83,6 @@ test "files from version 1 can still be read" {
   expect unpack(saved, packed) == "Güller, GÜL yapraklar yol.\nÇiçekler kaller yollar!".bytes
 }
 
-const saved_files = embed "../golden/v1/"
-
-fn saved_file(name: Str) -> [u8] {
-  (_, bytes) =
-    saved_files.first_where(((found, _)) => found == name) else panic("it's in golden/v1")
-  bytes
-}
-
 // golden/README.md says what each one covers.
 test "saved poems from version 1 come back, whichever part of the format they use" {
   (model, poem) = each(
@@ -102,12 +94,17 @@ test "saved poems from version 1 come back, whichever part of the format they us
     ("folk", "empty"),
     ("large", "refrain"),
     ("finnish", "classes"),
+    ("hungarian", "overlap"),
     ("blank", "spelled"),
   )
 
-  saved = model_file.read(saved_file("{model}.model"))
-  packed = saved_file("{model}.{poem}.verse")
-  expect unpack(saved, packed) == saved_file("{model}.{poem}.txt")
+  saved = model_file.read(saved_file("v1/{model}.model"))
+  packed = saved_file("v1/{model}.{poem}.verse")
+  text = saved_file("v1/{model}.{poem}.txt")
+  expect unpack(saved, packed) == text
+
+  // It's still packed to the same bytes, which earlier copies of the program can read.
+  expect pack(saved, text) == packed
 
   // A poem that was stored as it is says nothing about the coding.
   expect (packed[0] == stored_mark) == (poem == "stored" or poem == "empty")

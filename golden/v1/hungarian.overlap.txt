@@ -1,0 +1,2 @@
+hathoz kerthez falban emberben
+HAThoz kerthez

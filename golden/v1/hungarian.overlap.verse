@@ -1,0 +1,1 @@
+©„SÒÏ¡gjK¢PÜá±_ãÎ†üã
