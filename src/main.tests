@@ -75,6 +75,24 @@ test "the vowel classes decide which endings are one piece" with scenarios {
   })
 }
 
+test "an ending folds where its word changes case, and the word is still cut there" with scenarios {
+  scenarios.run(main, autostart: false, files: [("empty", "")], () => {
+    expect run_command("learn -o model empty") == CommandResult {
+      stdout: "estimated size of the words: 0 bytes whole, 0 bytes split\n"
+        + "model: 0 stems and 0 suffixes in 80 bytes\n",
+    }
+
+    expect run_command("split -m model", input: "İzmir'de İZMİR'de izmir'DE VAN'da VAN’da\n")
+      == CommandResult { stdout: "[izmIr'dA] [izmIr]'[dA] [izmIr]'[dA] [van]'[dA] [van]’[dA]\n" }
+    expect run_command("split -m model", input: "evLERde KUŞlarDA gÖzÜmÜz o'Nun\n")
+      == CommandResult { stdout: "[ev][lAr][dA] [kuş][lAr][dA] [g][öz][Im][Iz] [o]'[nIn]\n" }
+
+    // None of these endings follows from an earlier vowel of its own word.
+    expect run_command("split -m model", input: "SAATler TBMM'de EV de,De EV-de\nDe\n")
+      == CommandResult { stdout: "[saAt][ler] [tbmm]'[de] [ev] [de],[de] [ev]-[de]\n[de]\n" }
+  })
+}
+
 test "with a version 1 model, harmony starts again where a word changes case" with scenarios {
   with_model(() => {
     write_file("old", saved_file("v1/blank.model"))
