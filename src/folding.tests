@@ -78,6 +78,27 @@ test "any text folds as Turkish grammar says" (picks: List<u8>) {
   expect folds_to(text, plain_fold(text))
 }
 
+// The same text in small letters, and with some of them as capitals.
+fn in_two_cases(picks: [(u8, Bool)]) -> (Text, Text) {
+  small_letters = "aeıioöuüâîûlğşß'’ \n-1".char_list()
+  capital_letters = "AEIİOÖUÜÂÎÛLĞŞß'’ \n-1".char_list()
+  var small = "", mixed = ""
+  for (pick, is_capital) in picks {
+    at = Int(pick) % small_letters.size
+    small.push_char(small_letters[at])
+    mixed.push_char(if is_capital { capital_letters[at] } else { small_letters[at] })
+  }
+
+  (small, mixed)
+}
+
+test "capitals make no difference to which vowels fold" (picks: List<(u8, Bool)>) {
+  (small, mixed) = in_two_cases(picks)
+  folded = fold(mixed, turkish())
+  expect folded.filter(symbol => symbol < first_mark) == from_bytes(plain_fold(small))
+  expect unfold(folded, turkish()) == mixed.bytes
+}
+
 // The text in small letters, with a hyphen wherever NOTES.md has a change of case restart harmony.
 fn small_with_restarts(text: Str) -> Text {
   var small = "", is_after_small = false, capitals_before = 0
