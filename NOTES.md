@@ -1,16 +1,6 @@
 # Notes
 
 ## Open questions
-- SPEC.md doesn't say how vowel classes are given. Here they're a small text file, and the Turkish
-  ones are built in.
-- "Individually readable" is taken to mean that a packed poem is a file of its own, which needs the
-  model and no other poem.
-- Should endings that differ in a consonant, such as -da and -ta, be one piece too? SPEC.md names
-  only vowel harmony, so they're two.
-- Should harmony carry on where a word changes case, as in İZMİR'de and VAN'da? Today it starts
-  again, so those two endings aren't one piece, which falls short of SPEC.md. They still come back
-  exactly, and took up to 2 bytes more than İZMİR'DE in trials. Changing it needs a new version of
-  the format, whose models the copies that people already have couldn't read.
 - Should vowel classes that overlap be refused? Hungarian -hoz/-hez and -ban/-ben both take e after
   e. Today the first class listed gets that vowel, so -hoz and -hez may be two pieces. The Turkish
   classes don't overlap.
@@ -21,14 +11,16 @@
 
 ## Rules that always hold
 1. Every poem comes back byte for byte, with its line breaks, its dotted and dotless letters, and
-   its words that break harmony.
+   its words that break harmony. That goes for models of both versions, and for poems already packed.
 2. Any poem can be packed with any model, however unfamiliar its words are.
-3. Endings that differ only by vowel harmony are one piece, except where a word changes case or
-   vowel classes overlap (see the open questions).
+3. Endings that differ only by vowel harmony are one piece, whatever their capitals, with any newly
+   learned model, except where vowel classes overlap (see the open questions).
 4. A split is kept only when it lowers the estimated size of the vocabulary and the text together.
 5. A packed poem can be read with the model alone.
 6. A damaged file, or the wrong model, is refused, and doesn't give a wrong poem.
 7. A command never writes over a file, and its output file is never half written.
+8. `learn` writes only version 2. A version 1 model folds as it always has, and earlier copies of the
+   program can read what's packed with it.
 
 ## Other rules
 - The same samples and vowel classes, in the same order, give the same model. Another release may
@@ -40,8 +32,9 @@
 - Capitals pair up the Turkish way, whatever the vowel classes are.
 - Harmony starts again in each word, and carries on past an apostrophe. A letter that no rule comes
   after is passed over.
-- Harmony also starts again at a capital that follows a small letter, and at a small letter that
-  follows two or more capitals.
+- A word is cut where its case changes: at a capital that follows a small letter, and at a small
+  letter that follows two or more capitals. With a version 1 model, harmony starts again there too.
+- Endings that differ in a consonant, such as -da and -ta, are two pieces.
 - Harmony is folded in stems too, so `pieces` lists deniz as denIz.
 - The estimate counts each piece by how common it is, and not by the piece before it. It leaves out
   spaces and punctuation, which no split changes.

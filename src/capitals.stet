@@ -52,7 +52,7 @@ pub fn unfold(folded: [Symbol]) -> List<Symbol> {
   text
 }
 
-// A mark inside a word restarts its harmony, so one only goes where the case changes.
+// A mark inside a word cuts it in two, so one only goes where the case changes.
 fn mark_before(symbol: Symbol, rest: [Symbol], mode: Mode) -> Symbol? {
   if mode == :all {
     return if is_small(symbol) { no_capitals } else { none }

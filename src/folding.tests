@@ -2,6 +2,12 @@ import crc
 import ./symbols { from_bytes }
 import ./vowel_classes { turkish }
 
+fn in_version_1(classes: Harmony) -> Harmony {
+  var earlier = Harmony(:v1)
+  for rule in classes.rules() { _ = earlier.add(rule) }
+  earlier
+}
+
 fn folds_to(poem: Str, expected: Str) -> Bool {
   folded = fold(poem, turkish())
   folded == from_bytes(expected) and unfold(folded, turkish()) == poem.bytes
@@ -99,7 +105,7 @@ test "capitals make no difference to which vowels fold" (picks: List<(u8, Bool)>
   expect unfold(folded, turkish()) == mixed.bytes
 }
 
-// The text in small letters, with a hyphen wherever NOTES.md has a change of case restart harmony.
+// The text in small letters, with a hyphen wherever a change of case restarts harmony in version 1.
 fn small_with_restarts(text: Str) -> Text {
   var small = "", is_after_small = false, capitals_before = 0
   for letter in text.chars {
@@ -122,15 +128,18 @@ fn small_with_restarts(text: Str) -> Text {
   small
 }
 
-test "capitals change how a word folds only where its case changes" (picks: List<u8>) {
+test "in version 1, capitals change a word's folding only where its case changes" (
+  picks: List<u8>,
+) {
   letters = "AEIİOLaeıiol'’ß\u{327} ".char_list()
   var text = ""
   for pick in picks { text.push_char(letters[Int(pick) % letters.size]) }
 
-  folded = fold(text, turkish())
+  classes = in_version_1(turkish())
+  folded = fold(text, classes)
   expect folded.filter(symbol => symbol < first_mark)
     == from_bytes(plain_fold(small_with_restarts(text)).replace("-", ""))
-  expect unfold(folded, turkish()) == text.bytes
+  expect unfold(folded, classes) == text.bytes
 }
 
 test "where two classes take the same vowel, the one that's listed first has it" {
@@ -138,18 +147,19 @@ test "where two classes take the same vowel, the one that's listed first has it"
   expect fold("falhoz kerthez", hungarian) == from_bytes("falhOz kerthAz")
 }
 
-test "harmony starts again where a word goes from all capitals to small letters" {
-  expect fold("VAN'da", turkish())
+test "in version 1, harmony starts again where a word goes from all capitals to small letters" {
+  expect fold("VAN'da", in_version_1(turkish()))
     == [capitals.all_capitals] + from_bytes("van'") + [capitals.no_capitals] + from_bytes("da")
 }
 
 test "any bytes come back" (poem: List<u8>) {
-  expect unfold(fold(poem, turkish()), turkish()) == poem
+  classes = each(turkish(), in_version_1(turkish()))
+  expect unfold(fold(poem, classes), classes) == poem
 }
 
 // Which symbols have capitals, and which end a word, is part of the packed format. No saved poem
-// could hold them all, so this pins a checksum of what version 1 makes of each.
-test "every symbol unfolds as it did in version 1" {
+// could hold them all, so this pins a checksum of what each version makes of them.
+test "every symbol unfolds as it always has" {
   var folded = List<Symbol>()
   after = from_bytes("A ")
   for symbol in 0..symbols.symbol_count {
@@ -157,5 +167,6 @@ test "every symbol unfolds as it did in version 1" {
     folded.extend(after)
   }
 
-  expect crc.crc32(0, unfold(folded, vowel_classes.parse("A: e after e"))) == 4_290_764_871
+  classes = vowel_classes.parse("A: e after e")
+  expect crc.crc32(0, unfold(folded, in_version_1(classes))) == 4_290_764_871
 }

@@ -1,7 +1,8 @@
 // Vowel harmony. Folding replaces each vowel that follows from the one before it with the name of
 // its class, so evlerde and kuşlarda become evlArdA and kuşlArdA. A vowel that breaks harmony stays
 // as it is, so saatler becomes saAtler.
-import ./symbols { Symbol, ends_word, letter_limit }
+import ./symbols { Symbol, ends_word, first_mark, letter_limit }
+import ./versions { Version }
 
 // A class is named by a capital from A to Z, which no text has once its capitals are folded.
 pub type Class = u32 where 0x41 <= it <= 0x5a
@@ -11,7 +12,7 @@ pub type Vowel = u32 where 0x5a < it < letter_limit
 pub data Rule { class: Class, previous: Vowel, vowel: Vowel }
 
 // The rules are indexed by the vowel that they follow. A symbol with none doesn't affect harmony.
-pub type Harmony { rules_after: List<List<Rule>> }
+pub type Harmony { pub readonly version: Version, rules_after: List<List<Rule>> }
   claim every previous, rules in @rules_after {
     every rule in rules { rule.previous == previous }
   }
@@ -23,7 +24,7 @@ pub type Harmony { rules_after: List<List<Rule>> }
     }
   }
 
-pub fn Harmony.new() -> Harmony { Harmony { rules_after: [] } }
+pub fn Harmony.new(version: Version) -> Harmony { Harmony { version, rules_after: [] } }
 
 // Stands for the previous vowel at the start of a word. It isn't a Vowel, so no rule follows it.
 const no_vowel: Symbol = 0
@@ -93,6 +94,8 @@ fn Harmony.unfold_symbol(self, previous: Symbol, symbol: Symbol) -> Symbol {
 
 // The vowel that harmony follows once `symbol` has been written.
 fn Harmony.vowel_after(self, previous: Symbol, symbol: Symbol) -> Symbol {
+  // In version 1, a case mark ends the word as far as harmony goes.
+  if symbol >= first_mark and @version != :v1 { return previous }
   if ends_word(symbol) { return no_vowel }
   if @rules_for(symbol).is_empty() { previous } else { symbol }
 }
@@ -138,6 +141,7 @@ spec fn Harmony.folds_to(self, previous: Symbol, symbol: Symbol, folded: Symbol)
 // The nearest earlier letter of the same word that some rule comes after.
 pub spec fn Harmony.vowel_before(self, text: [Symbol], at: Int) -> Symbol {
   symbol = text.get(at - 1) else return no_vowel
+  if symbol >= first_mark and @version != :v1 { return @vowel_before(text, at - 1) }
   if ends_word(symbol) { return no_vowel }
   if @rules_after.get(symbol) is some([_, ..]) { symbol } else { @vowel_before(text, at - 1) }
 }

@@ -25,6 +25,12 @@ test "the vocabulary has just the pieces in use, in order" {
   ]
 }
 
+test "endings after names in capitals are learned as one piece" {
+  pieces = model_of(["İZMİR'de VAN'da"]).vocabulary.pieces[blank_count..]
+  expect pieces.filter(piece => piece.role != :gap).map(piece => piece.symbols)
+    == [from_bytes("dA"), from_bytes("izmIr"), from_bytes("van")]
+}
+
 test "an empty poem teaches only the blanks" {
   expect model_of([""]).vocabulary.pieces.size == blank_count
 }

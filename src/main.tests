@@ -31,6 +31,7 @@ test "learning says what it found, and gives the same model each time" with scen
       "model: 4 stems and 1 suffix in {size} bytes",
     ]
     expect read_file_bytes("again") == read_file_bytes("model")
+    expect read_file_bytes("model") is some(file) and file.starts_with("SLV2")
   })
 }
 

@@ -1,6 +1,6 @@
 // The format of a model file:
 //
-//   4 bytes   "SLV1", where the 1 is the version of both this format and a packed poem's
+//   4 bytes   "SLV1" or "SLV2", for the version of both this format and a packed poem's
 //   the body  range-coded: the rules of harmony, the alphabet, the vocabulary and the counts
 //   4 bytes   a checksum of all the rest, which is also the model's id
 //
@@ -15,9 +15,8 @@ import ./numbers { Series }
 import ./range_coder { Decoder, Encoder, Malformed }
 import ./speller { Speller, max_alphabet_size }
 import ./symbols { Symbol }
+import ./versions { Version }
 import ./vocabulary { Role, Vocabulary, blank_count }
-
-const magic = "SLV1"
 
 pub table Unreadable | message: Str {
   not_a_model        | "isn't a model that this version can read"
@@ -32,7 +31,7 @@ pub fn write(model: Model) -> List<u8> {
   put_alphabet(edit encoder, model.speller.alphabet)
   put_vocabulary(edit encoder, model.vocabulary, Speller(model.speller.alphabet))
   put_counts(edit encoder, model.counts)
-  checksum.seal(concat([magic, encoder.finish()]), seed: 0)
+  checksum.seal(concat([model.harmony.version.magic, encoder.finish()]), seed: 0)
 }
 
 pub fn read(file: [u8]) -> SavedModel {
@@ -41,15 +40,16 @@ pub fn read(file: [u8]) -> SavedModel {
     result.id == crc.crc32(0, content)
   }
 
-  if not file.starts_with(magic) { fail Unreadable.not_a_model }
-  body = checksum.unseal(file, seed: 0)?.strip_prefix(magic) else fail Unreadable.damaged
-  model = get_model(body) catch _ { fail Unreadable.damaged }
+  version =
+    Version.all.first_where(known => file.starts_with(known.magic)) else fail Unreadable.not_a_model
+  body = checksum.unseal(file, seed: 0)?.strip_prefix(version.magic) else fail Unreadable.damaged
+  model = get_model(body, version) catch _ { fail Unreadable.damaged }
   SavedModel { model, id: file.load_le32(file.size - checksum.size) }
 }
 
-fn get_model(body: [u8]) -> Model {
+fn get_model(body: [u8], version: Version) -> Model {
   var decoder = Decoder(body)
-  harmony = get_harmony(edit decoder)
+  harmony = get_harmony(edit decoder, version)
   var speller = Speller(get_alphabet(edit decoder))
   vocabulary = get_vocabulary(edit decoder, edit speller)
   counts = get_counts(edit decoder, vocabulary.pieces.size + 1)
@@ -70,8 +70,8 @@ fn put_harmony(edit encoder: Encoder, harmony: Harmony) {
   }
 }
 
-fn get_harmony(edit decoder: Decoder) -> Harmony {
-  var series = Series(), harmony = Harmony()
+fn get_harmony(edit decoder: Decoder, version: Version) -> Harmony {
+  var series = Series(), harmony = Harmony(version)
   for _ in 0..series.get(edit decoder) {
     class = Class.of(series.get(edit decoder)) else fail Malformed {}
     previous = Vowel.of(series.get(edit decoder)) else fail Malformed {}

@@ -16,10 +16,11 @@ test "the samples' model comes back, and is under half their size" {
 test "any model comes back" (poems: List<Text>) { check_round_trip(model_of(poems)) }
 
 test "a model of any bytes and any vowel classes comes back" (
+  version: Version,
   rules: List<Rule>,
   poems: List<List<u8>>,
 ) {
-  var classes = Harmony()
+  var classes = Harmony(version)
   for rule in rules { _ = classes.add(rule) }
 
   var samples = Samples(classes)
@@ -35,7 +36,7 @@ test "a file that's cut short or has a changed byte is refused" {
     var changed = copy file
     changed[at] ^= 0x10
     for bad in [changed[..], file[..at]] {
-      if at < magic.size {
+      if at < "SLV2".size {
         expect read(bad) fails :not_a_model
       } else {
         expect read(bad) fails :damaged
@@ -53,7 +54,7 @@ test "a forged file with a good checksum doesn't crash the reader" (position: u1
 
 test "an alphabet that the speller has no room for is refused" {
   var encoder = Encoder()
-  put_harmony(edit encoder, Harmony())
+  put_harmony(edit encoder, Harmony(:v2))
   put_alphabet(edit encoder, List.filled_by(max_alphabet_size + 1, at => Symbol(at)))
-  expect read(checksum.seal(concat([magic, encoder.finish()]), seed: 0)) fails :damaged
+  expect read(checksum.seal(concat(["SLV2", encoder.finish()]), seed: 0)) fails :damaged
 }

@@ -19,7 +19,9 @@ pub fn turkish() -> Harmony {
 }
 
 pub fn parse(file: [u8]) -> Harmony {
-  var classes = Harmony.new()
+  claim if succeeds { result.version == :v2 }
+
+  var classes = Harmony(:v2)
   for index, line in (file.strip_prefix("\u{feff}") else file).lines() {
     (content, _comment) = line.cut('#')
     if content.trim().is_empty() { continue }
