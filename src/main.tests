@@ -102,6 +102,31 @@ test "with a version 1 model, harmony starts again where a word changes case" wi
   })
 }
 
+test "vowel classes that overlap are refused, and no model is written" with scenarios {
+  with_model(() => {
+    write_file("v.txt", "A: a after a o\nA: e after e\nO: o after a o\nO: e after e\n")
+    expect run_command("learn --vowels v.txt -o other sample") == refusal(
+      1,
+      "v.txt, line 4: the classes overlap: another takes this vowel after one of these",
+    )
+    expect read_file_bytes("other") is none
+  })
+}
+
+test "two classes may take the same vowel after different letters" with scenarios {
+  with_model(() => {
+    write_file("empty", "")
+    write_file("v.txt", "A: a after a\nA: e after e\nO: e after a\nO: a after e\n")
+    expect run_command("learn --vowels v.txt -o other empty") == CommandResult {
+      stdout: "estimated size of the words: 0 bytes whole, 0 bytes split\n"
+        + "model: 0 stems and 0 suffixes in 25 bytes\n",
+    }
+
+    expect run_command("split -m other", input: "ala ele ALe ELa\n")
+      == CommandResult { stdout: "[alA] [elA] [al][O] [el][O]\n" }
+  })
+}
+
 test "a version 1 model may have classes that overlap" with scenarios {
   with_model(() => {
     write_file("old", saved_file("v1/hungarian.model"))
