@@ -21,6 +21,9 @@ pub fn turkish() -> Harmony {
 pub fn parse(file: [u8]) -> Harmony {
   claim if succeeds { result.version == :v2 }
 
+  // Endings fold alike with any classes that are accepted, by `harmony.endings_fold_alike`.
+  claim if succeeds { result.is_unambiguous() }
+
   var classes = Harmony(:v2)
   for index, line in (file.strip_prefix("\u{feff}") else file).lines() {
     (content, _comment) = line.cut('#')
