@@ -1,9 +1,6 @@
 # Notes
 
 ## Open questions
-- Should vowel classes that overlap be refused? Hungarian -hoz/-hez and -ban/-ben both take e after
-  e. Today the first class listed gets that vowel, so -hoz and -hez may be two pieces. The Turkish
-  classes don't overlap.
 - Should there be a limit on the size of a loaded model, or of an unpacked poem? Today there's none,
   since SPEC.md gives none and any limit refuses some real files. A forged model of 14 KB took
   1.2 GB to load, and that grows as the square of its size. It matters if strangers' files are
@@ -14,7 +11,7 @@
    its words that break harmony. That goes for models of both versions, and for poems already packed.
 2. Any poem can be packed with any model, however unfamiliar its words are.
 3. Endings that differ only by vowel harmony are one piece, whatever their capitals, with any newly
-   learned model, except where vowel classes overlap (see the open questions).
+   learned model.
 4. A split is kept only when it lowers the estimated size of the vocabulary and the text together.
 5. A packed poem can be read with the model alone.
 6. A damaged file, or the wrong model, is refused, and doesn't give a wrong poem.
@@ -29,6 +26,9 @@
   word's several cuts may not pay by itself.
 - A poem needn't be UTF-8, and it's never normalized. Only UTF-8 with whole letters, such as ü and
   not u with a combining mark, packs well.
+- `learn` refuses a file in which two classes take the same vowel after the same letter, and names
+  the file's first faulty line. A version 2 model with such classes counts as damaged. In a version 1
+  model, the first class listed gets the vowel.
 - Capitals pair up the Turkish way, whatever the vowel classes are.
 - Harmony starts again in each word, and carries on past an apostrophe. A letter that no rule comes
   after is passed over.

@@ -142,8 +142,9 @@ test "in version 1, capitals change a word's folding only where its case changes
   expect unfold(folded, classes) == text.bytes
 }
 
-test "where two classes take the same vowel, the one that's listed first has it" {
-  hungarian = vowel_classes.parse("A: a after a\nA: e after e\nO: o after a\nO: e after e")
+test "in version 1, where two classes take the same vowel, the one that's listed first has it" {
+  var hungarian = in_version_1(vowel_classes.parse("A: a after a\nA: e after e\nO: o after a"))
+  expect hungarian.add(harmony.Rule { class: 0x4f, previous: 0x65, vowel: 0x65 })  // O: e after e
   expect fold("falhoz kerthez", hungarian) == from_bytes("falhOz kerthAz")
 }
 

@@ -24,22 +24,34 @@ pub type Harmony { pub readonly version: Version, rules_after: List<List<Rule>> 
     }
   }
 
+  // Only in version 1 may classes overlap.
+  claim @version == :v1 or @is_unambiguous()
+
 pub fn Harmony.new(version: Version) -> Harmony { Harmony { version, rules_after: [] } }
 
 // Stands for the previous vowel at the start of a word. It isn't a Vowel, so no rule follows it.
 const no_vowel: Symbol = 0
 
-// Returns false if the class already has a vowel in that place.
+// Returns false if the class already has a vowel in that place, or the rule would make an overlap
+// that this version doesn't allow.
 pub fn Harmony.add(edit self, rule: Rule) -> Bool {
-  claim result or any vowel: Symbol { (old self).writes(rule.class, rule.previous, vowel) }
+  claim result
+    or (any vowel: Symbol { (old self).writes(rule.class, rule.previous, vowel) })
+    or (@version != :v1 and (old self).overlaps(rule))
   claim every other: Rule {
     @has(other) == ((old self).has(other) or (result and other == rule))
   }
 
   if @rules_for(rule.previous).any(other => other.class == rule.class) { return false }
+  if @version != :v1 and @overlaps(rule) { return false }
   @rules_after.grow_to(rule.previous + 1, [])
   @rules_after[rule.previous].push(rule)
   true
+}
+
+// Another class takes the rule's vowel after the same letter.
+pub fn Harmony.overlaps(self, rule: Rule) -> Bool {
+  @rules_for(rule.previous).any(other => other.class != rule.class and other.vowel == rule.vowel)
 }
 
 pub fn Harmony.rules(self) -> List<Rule> { @rules_after.flatten() }

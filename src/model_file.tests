@@ -1,4 +1,4 @@
-import ./fixtures { model_of, sample_poems }
+import ./fixtures { model_of, sample_poems, saved_file }
 import ./learning { Samples }
 
 fn check_round_trip(model: Model) {
@@ -57,4 +57,10 @@ test "an alphabet that the speller has no room for is refused" {
   put_harmony(edit encoder, Harmony(:v2))
   put_alphabet(edit encoder, List.filled_by(max_alphabet_size + 1, at => Symbol(at)))
   expect read(checksum.seal(concat(["SLV2", encoder.finish()]), seed: 0)) fails :damaged
+}
+
+test "a version 2 model that's forged to have overlapping classes is refused" {
+  earlier = saved_file("v1/hungarian.model")
+  body = earlier["SLV1".size..earlier.size - checksum.size]
+  expect read(checksum.seal(concat(["SLV2", body]), seed: 0)) fails :damaged
 }

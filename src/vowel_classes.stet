@@ -10,6 +10,7 @@ pub table Problem | message: Str {
   bad_class       | "a class's name is one capital from A to Z"
   bad_vowel       | "a vowel is one small letter"
   repeated        | "this class already has a vowel after one of these"
+  overlap         | "the classes overlap: another takes this vowel after one of these"
 }
 
 pub data BadLine { number: Int, problem: Problem }
@@ -43,7 +44,9 @@ fn add_line(edit classes: Harmony, line: [u8]) {
   vowel = parse_vowel(words[0]) else fail Problem.bad_vowel
   for word in words[2..] {
     previous = parse_vowel(word) else fail Problem.bad_vowel
-    if not classes.add(Rule { class, previous, vowel }) { fail Problem.repeated }
+    rule = Rule { class, previous, vowel }
+    if classes.overlaps(rule) { fail Problem.overlap }
+    if not classes.add(rule) { fail Problem.repeated }
   }
 }
 
