@@ -1,6 +1,6 @@
 // Replaces capitals with small letters and marks, so that Gül, GÜL and gül are one word. The pairs
 // are the Turkish ones: I goes with ı, and İ with i.
-import ./symbols { Symbol, ends_word, first_mark, of_char }
+import ./symbols { Symbol, ends_word, first_mark, of_char, unmarked }
 
 pub const one_capital: Symbol = first_mark       // The next letter is a capital.
 pub const all_capitals: Symbol = first_mark + 1  // The rest of the word is in capitals,
@@ -13,6 +13,7 @@ pub fn fold(text: [Symbol]) -> List<Symbol> {
   proved require every symbol in text { symbol < first_mark }
 
   claim unfolded(result) == text
+  claim unmarked(result) == in_small_letters(text)
 
   // That leaves A to Z free to name the vowel classes.
   claim every symbol in result { symbol is not 0x41..=0x5a }
@@ -20,6 +21,7 @@ pub fn fold(text: [Symbol]) -> List<Symbol> {
   var folded = List<Symbol>(), mode = Mode.small
   for at, symbol in text {
     invariant unfolded(folded) == text[..at] and mode == mode_after(folded) and mode != :one
+    invariant unmarked(folded) == in_small_letters(text[..at])
 
     if mark_before(symbol, text[at + 1..], mode) is some(mark) {
       folded.push(mark)
@@ -97,6 +99,8 @@ fn to_capital(symbol: Symbol) -> Symbol {
   if symbol == of_char('ğ') or symbol == of_char('ş') { return symbol - 1 }
   if symbol is 0x61..=0x7a | 0xe0..=0xf6 | 0xf8..=0xfe { symbol - 0x20 } else { symbol }
 }
+
+pub spec fn in_small_letters(text: [Symbol]) -> [Symbol] { text.map(symbol => to_small(symbol)) }
 
 // The text that a list of small letters and marks stands for.
 pub spec fn unfolded(folded: [Symbol]) -> [Symbol] {

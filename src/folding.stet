@@ -1,7 +1,7 @@
 // Goes between a poem's bytes and the folded symbols that are split and coded.
-import ./capitals
+import ./capitals { in_small_letters }
 import ./harmony { Harmony }
-import ./symbols { Symbol, first_mark }
+import ./symbols { Symbol, first_mark, unmarked }
 
 pub fn fold(poem: [u8], classes: Harmony) -> List<Symbol> {
   // Folding loses nothing, whatever the bytes and the vowel classes are.
@@ -24,6 +24,11 @@ fn fold_symbols(text: [Symbol], classes: Harmony) -> List<Symbol> {
 
   claim unfold_symbols(result, classes) == text
 
+  // After version 1, the vowels fold just as they would if the text had no capitals.
+  claim if classes.version != :v1 { classes.folds(in_small_letters(text), unmarked(result)) } by {
+    harmony.marks_are_passed_over(classes, capitals.fold(text), result)
+  }
+
   classes.fold(capitals.fold(text))
 }
 
@@ -36,4 +41,23 @@ fn unfold_symbols(folded: [Symbol], classes: Harmony) -> List<Symbol> {
 // The poem that a list of folded symbols stands for.
 pub spec fn unfolded(folded: [Symbol], classes: Harmony) -> [u8] {
   symbols.bytes_of(capitals.unfolded(classes.unfolded(folded)))
+}
+
+// With any newly learned model, endings that differ only by harmony and by their capitals fold to
+// the same symbols, apart from the case marks.
+pub proof fn endings_fold_alike_in_any_case(classes: Harmony, a: [Symbol], b: [Symbol], size: Int) {
+  require classes.version == :v2, 0 <= size <= min(a.size, b.size)
+  require every symbol in a { symbol < first_mark }
+  require every symbol in b { symbol < first_mark }
+  require every at in 0..size {
+    classes.are_alike(
+      in_small_letters(a),
+      a.size - size + at,
+      in_small_letters(b),
+      b.size - size + at,
+    )
+  }
+
+  claim unmarked(fold_symbols(a, classes))[a.size - size..]
+    == unmarked(fold_symbols(b, classes))[b.size - size..]
 }

@@ -1,7 +1,9 @@
 // Vowel harmony. Folding replaces each vowel that follows from the one before it with the name of
 // its class, so evlerde and kuşlarda become evlArdA and kuşlArdA. A vowel that breaks harmony stays
 // as it is, so saatler becomes saAtler.
-import ./symbols { Symbol, ends_word, first_mark, letter_limit }
+part proofs/marks
+
+import ./symbols { Symbol, ends_word, first_mark, letter_limit, unmarked }
 import ./versions { Version }
 
 // A class is named by a capital from A to Z, which no text has once its capitals are folded.

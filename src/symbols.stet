@@ -65,6 +65,10 @@ spec fn symbol_bytes(symbol: Symbol) -> [u8] {
   if symbol < first_mark { [u8(symbol - first_stray_byte)] } else { [] }
 }
 
+pub spec fn unmarked(symbols: [Symbol]) -> [Symbol] {
+  symbols.filter(symbol => symbol < first_mark)
+}
+
 pub fn of_char(char: Char) -> Symbol { u32(Int(char)) }
 
 // This is part of the packed format, so it goes by fixed ranges. Unicode's own tables change from
