@@ -170,4 +170,5 @@ test "every symbol unfolds as it always has" {
 
   classes = vowel_classes.parse("A: e after e")
   expect crc.crc32(0, unfold(folded, in_version_1(classes))) == 4_290_764_871
+  expect crc.crc32(0, unfold(folded, classes)) == 2_141_039_067
 }

@@ -84,23 +84,32 @@ test "files from version 1 can still be read" {
 }
 
 // golden/README.md says what each one covers.
-test "saved poems from version 1 come back, whichever part of the format they use" {
-  (model, poem) = each(
-    ("folk", "harmony"),
-    ("folk", "capitals"),
-    ("folk", "bytes"),
-    ("folk", "long-runs"),
-    ("folk", "stored"),
-    ("folk", "empty"),
-    ("large", "refrain"),
-    ("finnish", "classes"),
-    ("hungarian", "overlap"),
-    ("blank", "spelled"),
-  )
+const saved_in_both_versions: List<(Text, Text)> = [
+  ("folk", "harmony"),
+  ("folk", "capitals"),
+  ("folk", "bytes"),
+  ("folk", "long-runs"),
+  ("folk", "stored"),
+  ("folk", "empty"),
+  ("large", "refrain"),
+  ("finnish", "classes"),
+  ("blank", "spelled"),
+]
 
-  saved = model_file.read(saved_file("v1/{model}.model"))
-  packed = saved_file("v1/{model}.{poem}.verse")
-  text = saved_file("v1/{model}.{poem}.txt")
+test "saved poems from version 1 come back, whichever part of the format they use" {
+  (model, poem) = each(saved_in_both_versions + [("hungarian", "overlap")])
+  check_saved_poem("v1/{model}", poem)
+}
+
+test "saved poems from version 2 come back, whichever part of the format they use" {
+  (model, poem) = each(saved_in_both_versions + [("folk", "case-changes")])
+  check_saved_poem("v2/{model}", poem)
+}
+
+fn check_saved_poem(model: Str, poem: Str) {
+  saved = model_file.read(saved_file("{model}.model"))
+  packed = saved_file("{model}.{poem}.verse")
+  text = saved_file("{model}.{poem}.txt")
   expect unpack(saved, packed) == text
 
   // It's still packed to the same bytes, which earlier copies of the program can read.

@@ -1,0 +1,3 @@
+Talossa kylässäkö, kotissako äidissä
+tullut käynyt syönyt ῳlῳ evlerde
+TALOssa KYLÄssä KOTissa

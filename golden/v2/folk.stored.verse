@@ -1,0 +1,1 @@
+�Роза�9&�
