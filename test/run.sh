@@ -17,3 +17,12 @@ head -c 20 packed | "$PROGRAM" unpack -m model > out 2> err || code=$?
 test "$code" = 1
 test ! -s out
 grep -q damaged err
+
+# This model has 6,000 stems, and lists every piece as a follower of every piece.
+for command in pack unpack split pieces; do
+  code=0
+  echo ev | "$PROGRAM" "$command" -m "$(dirname "$0")/forged.model" > out 2> err || code=$?
+  test "$code" = 1
+  test ! -s out
+  grep -q 'too large' err
+done
