@@ -40,6 +40,8 @@ pub fn read(file: [u8]) -> SavedModel {
     result.id == crc.crc32(0, content)
   }
 
+  claim if succeeds { follower_count(result.model.counts) <= 4_000_000 }
+
   version =
     Version.all.first_where(known => file.starts_with(known.magic)) else fail Unreadable.not_a_model
   body = checksum.unseal(file, seed: 0)?.strip_prefix(version.magic) else fail Unreadable.damaged
@@ -156,6 +158,10 @@ fn get_counts(edit decoder: Decoder, size: Int) -> List<Counts> {
     fallback = if followers.is_empty() { 0 } else { series.fallbacks.get(edit decoder) }
     Counts { base, followers, fallback }
   })
+}
+
+spec fn follower_count(all_counts: [Counts]) -> Int {
+  all_counts.sum(counts => counts.followers.size)
 }
 
 // Codes lists of numbers that rise, by how many each one skips.
