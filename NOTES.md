@@ -1,10 +1,7 @@
 # Notes
 
 ## Open questions
-- Should there be a limit on the size of a loaded model, or of an unpacked poem? Today there's none,
-  since SPEC.md gives none and any limit refuses some real files. A forged model of 14 KB took
-  1.2 GB to load, and that grows as the square of its size. It matters if strangers' files are
-  unpacked, as on a website.
+None.
 
 ## Rules that always hold
 1. Every poem comes back byte for byte, with its line breaks, its dotted and dotless letters, and
@@ -18,6 +15,9 @@
 7. A command never writes over a file, and its output file is never half written.
 8. `learn` writes only version 2. A version 1 model folds as it always has, and earlier copies of the
    program can read what's packed with it.
+9. `learn` never writes a model that the program then refuses.
+10. A model of either version with more than 4,000,000 followers is refused, using no more memory
+    than about what it would take at that limit.
 
 ## Other rules
 - The same samples and vowel classes, in the same order, give the same model. Another release may

@@ -68,6 +68,9 @@ fn run(command: Command) {
 }
 
 fn learn(poems: [cli.File], options: LearnOptions) {
+  // No model is written that would then be refused.
+  claim before io.save_new(_, file) { model_file.read(file) returned _ }
+
   var samples = Samples(read_vowel_classes(options.vowels))
   for poem in poems { samples.add(io.reader(poem.path()).read_all()) }
   learned = samples.learn() catch _ {
@@ -75,6 +78,10 @@ fn learn(poems: [cli.File], options: LearnOptions) {
   }
 
   file = model_file.write(learned.model)
+  _ = model_file.read(file) catch e {
+    fail BadInput { message: "the model of these samples {e.message}" }
+  }
+
   io.save_new(options.out.path(), file)
   io.write_stdout(summary(learned, file.size))
 }

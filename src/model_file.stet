@@ -18,9 +18,14 @@ import ./symbols { Symbol }
 import ./versions { Version }
 import ./vocabulary { Role, Vocabulary, blank_count }
 
+// In all of a model's lists together. A follower can take far less than a bit of the file, so
+// without a limit, a small file could fill the memory.
+const max_followers = 4_000_000
+
 pub table Unreadable | message: Str {
   not_a_model        | "isn't a model that this version can read"
   damaged            | "is a damaged model"
+  too_large          | "is too large: a model may list at most 4,000,000 followers"
 }
 
 pub data SavedModel { model: Model, id: u32 }
@@ -45,7 +50,10 @@ pub fn read(file: [u8]) -> SavedModel {
   version =
     Version.all.first_where(known => file.starts_with(known.magic)) else fail Unreadable.not_a_model
   body = checksum.unseal(file, seed: 0)?.strip_prefix(version.magic) else fail Unreadable.damaged
-  model = get_model(body, version) catch _ { fail Unreadable.damaged }
+  model = get_model(body, version) catch failure {
+    fail if failure is Unreadable(reason) { reason } else { Unreadable.damaged }
+  }
+
   SavedModel { model, id: file.load_le32(file.size - checksum.size) }
 }
 
@@ -149,15 +157,26 @@ fn put_counts(edit encoder: Encoder, all_counts: [Counts]) {
 }
 
 fn get_counts(edit decoder: Decoder, size: Int) -> List<Counts> {
-  var series = CountSeries {}
-  List.filled_by(size, _ => {
+  claim if succeeds { follower_count(result) <= max_followers }
+
+  var series = CountSeries {}, all_counts = List<Counts>(), listed = 0
+  for _ in 0..size {
+    invariant listed == follower_count(all_counts) and listed <= max_followers
+
     base = series.bases.get(edit decoder)
+
+    // One list has each piece at most once, so it takes less memory than the vocabulary has.
     pieces = series.followers.get(edit decoder, limit: size)
+    listed += pieces.size
+    if listed > max_followers { fail Unreadable.too_large }
+
     followers =
       pieces.map(piece => Follower { piece, count: series.follower_counts.get(edit decoder) })
     fallback = if followers.is_empty() { 0 } else { series.fallbacks.get(edit decoder) }
-    Counts { base, followers, fallback }
-  })
+    all_counts.push(Counts { base, followers, fallback })
+  }
+
+  all_counts
 }
 
 spec fn follower_count(all_counts: [Counts]) -> Int {

@@ -64,3 +64,29 @@ test "a version 2 model that's forged to have overlapping classes is refused" {
   body = earlier["SLV1".size..earlier.size - checksum.size]
   expect read(checksum.seal(concat(["SLV2", body]), seed: 0)) fails :damaged
 }
+
+// A model of 2,001 stems, each of which lists up to 2,000 followers, until there are `total`.
+fn file_with_followers(version: Version, total: Int) -> List<u8> {
+  var stems = Vocabulary()
+  for at in 0..2001 { _ = stems.intern(:stem, [Symbol(0x100 + at)]) }
+
+  roles = stems.pieces.map(piece => piece.role)
+  counts = List.filled_by(roles.size + 1, at => {
+    size = (total - 2000 * at).clamp(0, 2000)
+    Counts { followers: List.filled_by(size, piece => Follower { piece, count: 1 }) }
+  })
+
+  chain = Chain(roles, counts)
+  write(Model { harmony: Harmony(version), vocabulary: stems, counts, speller: Speller([]), chain })
+}
+
+test "a model may list 4,000,000 followers" {
+  set_time_limit(120s)
+  saved = read(file_with_followers(each(Version.all), 4_000_000))
+  expect saved.model.counts.sum(counts => Int(counts.followers.size)) == 4_000_000
+}
+
+test "a model with one more is too large" {
+  set_time_limit(120s)
+  expect read(file_with_followers(each(Version.all), 4_000_001)) fails :too_large
+}
