@@ -1,7 +1,11 @@
 # Notes
 
 ## Open questions
-None.
+- Should rule 3 cover other languages' capitals? Here "capitals" are still those of Turkish and
+  Latin-1, paired the Turkish way, which covers every vowel of the built-in classes. But with
+  Hungarian classes, the ending of kerttől folds and that of KERTTŐL doesn't, since Ő isn't known as
+  a capital, and KIS is read as kıs. Both come back exactly. Changing that would cut words in new
+  places, and needs another version of the format.
 
 ## Rules that always hold
 1. Every poem comes back byte for byte, with its line breaks, its dotted and dotless letters, and
