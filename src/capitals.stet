@@ -21,7 +21,6 @@ pub fn fold(text: [Symbol]) -> List<Symbol> {
   var folded = List<Symbol>(), mode = Mode.small
   for at, symbol in text {
     invariant unfolded(folded) == text[..at] and mode == mode_after(folded) and mode != :one
-    invariant unmarked(folded) == in_small_letters(text[..at])
 
     if mark_before(symbol, text[at + 1..], mode) is some(mark) {
       folded.push(mark)

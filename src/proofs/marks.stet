@@ -13,23 +13,11 @@ pub proof fn marks_are_passed_over(classes: Harmony, text: [Symbol], folded: [Sy
     before = text[..text.size - 1]
     prove every at in 0..=before.size {
       classes.vowel_before(before, at) == classes.vowel_before(text, at)
-    } by {
-      later_symbols_are_ignored(classes, before, text, at)
     }
 
     marks_are_passed_over(classes, before, folded[..before.size])
     prove every at in 0..=unmarked(before).size {
       classes.vowel_before(unmarked(before), at) == classes.vowel_before(unmarked(text), at)
-    } by {
-      later_symbols_are_ignored(classes, unmarked(before), unmarked(text), at)
     }
   }
-}
-
-proof fn later_symbols_are_ignored(classes: Harmony, start: [Symbol], text: [Symbol], at: Int) {
-  require start.is_prefix_of(text), 0 <= at <= start.size
-
-  claim classes.vowel_before(start, at) == classes.vowel_before(text, at)
-
-  if at > 0 { later_symbols_are_ignored(classes, start, text, at - 1) }
 }
