@@ -9,7 +9,7 @@
 
 ## Rules that always hold
 1. Every poem comes back byte for byte, with its line breaks, its dotted and dotless letters, and
-   its words that break harmony. That goes for models of both versions, and for poems already packed.
+   its words that break harmony. That goes for both versions, and for poems already packed.
 2. Any poem can be packed with any model, however unfamiliar its words are.
 3. Endings that differ only by vowel harmony are one piece, whatever their capitals, with any newly
    learned model.
@@ -17,8 +17,8 @@
 5. A packed poem can be read with the model alone.
 6. A damaged file, or the wrong model, is refused, and doesn't give a wrong poem.
 7. A command never writes over a file, and its output file is never half written.
-8. `learn` writes only version 2. A version 1 model folds as it always has, and earlier copies of the
-   program can read what's packed with it.
+8. `learn` writes only version 2. A version 1 model folds as it always has, and earlier copies of
+   the program can read what's packed with it.
 9. `learn` never writes a model that the program then refuses.
 10. A model of either version with more than 4,000,000 followers is refused, using no more memory
     than about what it would take at that limit.
@@ -31,8 +31,8 @@
 - A poem needn't be UTF-8, and it's never normalized. Only UTF-8 with whole letters, such as ü and
   not u with a combining mark, packs well.
 - `learn` refuses a file in which two classes take the same vowel after the same letter, and names
-  the file's first faulty line. A version 2 model with such classes counts as damaged. In a version 1
-  model, the first class listed gets the vowel.
+  the file's first faulty line. A version 2 model with such classes counts as damaged. In a
+  version 1 model, the first class listed gets the vowel.
 - Capitals pair up the Turkish way, whatever the vowel classes are.
 - Harmony starts again in each word, and carries on past an apostrophe. A letter that no rule comes
   after is passed over.

@@ -2,8 +2,8 @@
 # Gives the built program, $PROGRAM, samples whose model would list over 4,000,000 followers.
 set -eu
 
-# There are 10,000 words and 10,000 gaps, which are numbers. Each comes before 205 of the other kind,
-# four times over, which is often enough for all 4,100,000 pairs to be worth listing.
+# There are 10,000 words and 10,000 gaps, which are numbers. Each comes before 205 of the other
+# kind, four times over, which is often enough for all 4,100,000 pairs to be worth listing.
 awk '
 BEGIN {
   split("b c d f g h j k l m n p q r s t v w x y z o", letters)
