@@ -1,18 +1,14 @@
 # Notes
 
 ## Open questions
-- Should rule 3 cover other languages' capitals? Here "capitals" are still those of Turkish and
-  Latin-1, paired the Turkish way, which covers every vowel of the built-in classes. But with
-  Hungarian classes, the ending of kerttől folds and that of KERTTŐL doesn't, since Ő isn't known as
-  a capital, and KIS is read as kıs. Both come back exactly. Changing that would cut words in new
-  places, and needs another version of the format.
+None.
 
 ## Rules that always hold
 1. Every poem comes back byte for byte, with its line breaks, its dotted and dotless letters, and
    its words that break harmony. That goes for both versions, and for poems already packed.
 2. Any poem can be packed with any model, however unfamiliar its words are.
 3. Endings that differ only by vowel harmony are one piece, whatever their capitals, with any newly
-   learned model.
+   learned model. Capitals are just those of Turkish and Latin-1.
 4. A split is kept only when it lowers the estimated size of the vocabulary and the text together.
 5. A packed poem can be read with the model alone.
 6. A damaged file, or the wrong model, is refused, and doesn't give a wrong poem.
@@ -22,6 +18,13 @@
 9. `learn` never writes a model that the program then refuses.
 10. A model of either version with more than 4,000,000 followers is refused, using no more memory
     than about what it would take at that limit.
+11. One changed byte anywhere in a book loses at most one poem, and never gives a wrong poem or a
+    wrong name.
+12. Every poem in a book comes back byte for byte under its name, also after moving to another
+    model.
+13. The same names, poems and model give the same book, however they were gathered. It's no larger
+    than its poems as `pack` writes them, plus their names, 16 bytes a poem, and 64 bytes.
+14. Even a forged book never makes `unbind` write outside its folder.
 
 ## Other rules
 - The same samples and vowel classes, in the same order, give the same model. Another release may
@@ -48,3 +51,12 @@
   beside its output. The next command that writes NAME removes it.
 - `learn` saves the model before it prints its summary. If it can't print, it exits with 2, and the
   model is there and whole.
+- A file that's named among POEMS is bound even if it's a link or begins with a dot. Below a folder,
+  a link that begins with a dot is passed over, and any other makes `bind` exit with 2.
+- So a poem's name may begin with a dot only if it has no folders. In a book, `.git/config` counts as
+  damage. So does a name that no file could have had: one with a part that's empty, `.`, `..` or
+  over 255 characters, or one of over 4,096 bytes in all.
+- The control characters are U+0000 to U+001F, and U+007F to U+009F.
+- If a forged book has two poems of one name, both count as damaged. Of `a` and `a/b`, `a` does.
+- A book counts as damaged if it has anything added, or its poems are out of order.
+- A name may be dropped twice in one command.
