@@ -1,0 +1,72 @@
+const model_id: u32 = 7
+
+fn entries_of(named: [Text]) -> List<Entry> {
+  named.map(name => Entry { name: name.bytes, body: concat(["\0poem of ", name]) })
+}
+
+test "any entries come back, and their order makes no difference" (bodies: List<List<u8>>) {
+  var entries = entries_of(["mani"])
+  for at, body in bodies { entries.push(Entry { name: concat(["şiir/{at}"]), body }) }
+  file = write(entries, model_id)
+  expect write(entries.reversed(), model_id) == file
+
+  book = read(file, model_id)
+  expect book == Book { entries: entries.sorted_by(entry => entry.name), is_damaged: false }
+  for entry in entries { expect book.find(entry.name) == entry }
+  for missing in ["", "man", "şiir", "şiir/x"] { expect book.find(missing) is none }
+}
+
+test "a book isn't written with a bad name, or with none" {
+  expect write([], model_id) fails Empty {}
+  expect write(entries_of(["a", "b", "a"]), model_id) fails BadName {
+    name: ['a'],
+    fault: :repeated,
+  }
+
+  expect write(entries_of(["a/b/c", "a-b", "a"]), model_id) fails BadName {
+    name: ['a'],
+    fault: :is_folder,
+  }
+
+  expect write(entries_of(["a", "\n"]), model_id) fails BadName {
+    name: ['\n'],
+    fault: :has_control,
+  }
+}
+
+test "a changed byte is noticed wherever it is, and loses at most one entry" {
+  entries = entries_of(["a", "a.b", "b/c", "c"])
+  file = write(entries, model_id)
+  for at in 0..file.size {
+    for bit in 0..8 {
+      var changed = copy file
+      changed[at] ^= 1 << bit
+      book = read(changed, model_id)
+      expect book.is_damaged and book.entries.size >= 3
+      expect book.entries == entries.filter(entry => book.entries.has(entry))
+    }
+  }
+}
+
+test "a book that's longer or shorter is damaged, even if no entry is lost" {
+  entries = entries_of(["a", "b"])
+  file = write(entries, model_id)
+  expect read(each(file + [0], file + file, copy file[..file.size - 1]), model_id)
+    == Book { entries, is_damaged: true }
+}
+
+test "a forged name is damage, and loses no other entry" {
+  name = each("../x", "/x", "a/../../x", "", ".", "x/", ".git/config", "x\ty", "b")
+  forged = lay_out(entries_of(["a", name, "b/c"]).sorted_by(entry => entry.name), model_id)
+  expect read(forged, model_id) == Book { entries: entries_of(["a", "b/c"]), is_damaged: true }
+}
+
+test "any other book that bind couldn't have written is damaged" {
+  expected = Book { entries: entries_of(["a", "c"]), is_damaged: true }
+  expect read(lay_out(entries_of(["c", "a"]), model_id), model_id) == expected
+  expect read(lay_out(entries_of(["a", "b", "b", "c"]), model_id), model_id) == expected
+
+  nothing = Book { entries: [], is_damaged: true }
+  expect read(book_file.write([], model_id), model_id) == nothing
+  expect read(book_file.write([['a'], [0xfd, 0, 'a']], model_id), model_id) == nothing
+}
