@@ -4,7 +4,9 @@
 //   a zero byte, which no name has
 //   the body of the packed poem
 import ./book_file
+import ./model { Model }
 import ./names { Fault }
+import ./packing
 
 pub data Entry { name: List<u8>, body: List<u8> }
 
@@ -41,6 +43,22 @@ pub fn read(file: [u8], model_id: u32) -> Book {
 pub fn Book.find(self, name: [u8]) -> read Entry? {
   entry = try @entries.get(@entries.partition_point(other => other.name < name))
   if entry.name == name { entry } else { none }
+}
+
+// Gives `handle` the name and the bytes of each sound poem, and returns whether the whole book is
+// sound. A forged body can have a right checksum, and only show its damage here.
+pub fn Book.unpack_each<E>(self, model: Model, handle: fn([u8], [u8]) fails E) -> Bool {
+  var is_sound = not @is_damaged
+  for entry in @entries {
+    poem = packing.unpack_body(model, entry.body) catch _ {
+      is_sound = false
+      continue
+    }
+
+    handle(entry.name, poem)
+  }
+
+  is_sound
 }
 
 fn lay_out(entries: [Entry], model_id: u32) -> List<u8> {

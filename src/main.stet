@@ -1,12 +1,16 @@
 // The `verse` command. This is the only module that reads or writes anything.
+part book_commands
+
 import cli
 import io
 import system
+import ./books { Book, Entry }
 import ./display
 import ./estimate { Cost, units_per_bit }
 import ./harmony { Harmony }
 import ./learning { Learned, Samples }
 import ./model_file { SavedModel }
+import ./names
 import ./packing
 import ./vocabulary { blank_count }
 import ./vowel_classes
@@ -22,6 +26,8 @@ type Command =
   | unpack(packed: cli.FileOrDash?, Options)  // get a poem back
   | split(poem: cli.FileOrDash?, Options)     // show how a poem's words are split
   | pieces(Options)                           // list a model's stems and suffixes
+  | bind(poems: List<cli.File>, BindOptions)  // make a book from files and folders of poems
+  | list(book: cli.File, ListOptions)         // list a book's poems, with their sizes
 
 type Poems = List<cli.File> where it.size > 0
 
@@ -42,11 +48,15 @@ Options is cli.Cli { model as "-m --model", out as "-o --out" }
 // A file could be read, but what it holds is no good.
 data BadInput { message: Text }
 
+// The command line asks for something that can't be done.
+data BadRequest { message: Text }
+
 fn main() -> u8 {
   command = cli.read<Command>("verse") catch e { return cli.report(e) }
   run(command) catch failure {
     return match failure {
       BadInput(bad) => io.report(1, "verse: {system.unquoted_line(bad.message)}")
+      BadRequest(bad) => io.report(2, "verse: {system.unquoted_line(bad.message)}")
       io.Error(e) => io.report(2, "verse: {e}")
     }
   }
@@ -58,12 +68,14 @@ fn run(command: Command) {
   match command {
     :learn(poems, options) => learn(poems, options)
     :pack(poem, options) =>
-      write_output(options, packing.pack(read_model(options), read_input(poem)))
+      write_output(options, packing.pack(read_model(options.model), read_input(poem)))
     :unpack(packed, options) =>
-      write_output(options, unpack(read_model(options), read_input(packed)))
+      write_output(options, unpack(read_model(options.model), read_input(packed)))
     :split(poem, options) =>
-      write_output(options, display.split_poem(read_model(options).model, read_input(poem)))
-    :pieces(options) => write_output(options, display.list_pieces(read_model(options).model))
+      write_output(options, display.split_poem(read_model(options.model).model, read_input(poem)))
+    :pieces(options) => write_output(options, display.list_pieces(read_model(options.model).model))
+    :bind(poems, options) => bind(poems, options)
+    :list(book, options) => list_poems(book, options)
   }
 }
 
@@ -112,11 +124,9 @@ fn read_vowel_classes(named: cli.File?) -> Harmony {
   }
 }
 
-fn read_model(options: Options) -> SavedModel {
-  bytes = io.reader(options.model.path()).read_all()
-  model_file.read(bytes) catch e {
-    fail BadInput { message: "{options.model.text()} {e.message}" }
-  }
+fn read_model(file: cli.File) -> SavedModel {
+  bytes = io.reader(file.path()).read_all()
+  model_file.read(bytes) catch e { fail BadInput { message: "{file.text()} {e.message}" } }
 }
 
 fn read_input(file: cli.FileOrDash?) -> List<u8> { io.reader_or_stdin(file?.path()).read_all() }

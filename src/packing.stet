@@ -48,9 +48,25 @@ pub fn unpack(saved: SavedModel, packed: [u8]) -> List<u8> {
 
   claim if checksum.unseal(packed, saved.id) is none { fails }
 
-  body = checksum.unseal(packed, saved.id) else fail Mismatch {}
+  unpack_body(saved.model, checksum.unseal(packed, saved.id) else fail Mismatch {})
+}
+
+// A book keeps just the body, under a checksum that covers the poem's name too.
+pub fn pack_body(saved: SavedModel, poem: [u8]) -> List<u8> {
+  claim unpack_body(saved.model, result) == poem
+  claim result.size == pack(saved, poem).size - 4
+
+  var packed = pack(saved, poem)
+  packed.truncate(packed.size - checksum.size)
+  packed
+}
+
+pub fn unpack_body(model: Model, body: [u8]) -> List<u8> {
+  claim never panics
+  claim terminates
+
   if body.first() == stored_mark { return body[1..] }
-  decode(saved.model, body) catch _ { fail Mismatch {} }
+  decode(model, body) catch _ { fail Mismatch {} }
 }
 
 fn unpacks_to(saved: SavedModel, packed: [u8], poem: [u8]) -> Bool {

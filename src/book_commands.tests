@@ -1,0 +1,106 @@
+// These tests run the real main on a simulated machine.
+import server/scenarios {
+  CommandResult, check_all_or_nothing, check_concurrent, read_file, read_file_bytes, run_command,
+  write_file,
+}
+
+const ilim = "İlim ilim bilmektir\r\nİlim kendin bilmektir\nSAATler ılık"
+
+const collection: [(Str, [u8])] = [
+  ("empty.txt", ""),
+  ("v.txt", "A: a after a\nA: e after e\nO: e after a\nO: a after e\n"),
+  ("siirler/yunus/ilim.txt", ilim),
+  ("siirler/yunus-emre.txt", "Bana seni gerek seni\n"),
+  ("siirler/Irmak.txt", "IRMAK\n"),
+  ("siirler/ırmak.txt", "ırmaklarda\n"),
+  ("siirler/boş.txt", ""),
+  ("siirler/.taslak", "x\n"),
+  ("siirler/.eski/a.txt", "y\n"),
+  ("ek/mani.txt", "Şu dağlar olmasaydi\n"),
+  ("yeni/mani.txt", "Şu dağlar olmasaydı\n"),
+]
+
+const listing = "6\tIrmak.txt\n0\tboş.txt\n22\tmani.txt\n21\tyunus-emre.txt\n59\tyunus/ilim.txt\n"
+  + "12\tırmak.txt\n"
+
+// Runs a test's commands on a machine that has two models, and a.book, which was bound with
+// m.model.
+fn with_book(scene: fn()) {
+  scenarios.run(main, autostart: false, files: collection, () => {
+    expect run_command("learn -o m.model empty.txt").exit_code == 0
+    expect run_command("learn --vowels v.txt -o n.model empty.txt").exit_code == 0
+    expect run_command("bind -m m.model -o a.book siirler ek/mani.txt") == CommandResult {}
+    scene()
+  })
+}
+
+fn bytes_of(path: Str) -> List<u8> { read_file_bytes(path) else panic("the test wrote it") }
+
+fn check_not_bound(arguments: Str, exit_code: u8, message: Str) {
+  expect run_command("bind -m m.model -o b.book {arguments}") == refusal(exit_code, message)
+  expect read_file_bytes("b.book") is none
+}
+
+test "a book lists its poems by their names' bytes, without the hidden ones" with scenarios {
+  with_book(() => {
+    expect run_command("list a.book -m m.model") == CommandResult { stdout: listing }
+  })
+}
+
+test "a hidden file or folder is bound if it's given by itself" with scenarios {
+  with_book(() => {
+    expect run_command("bind -m m.model -o b.book siirler/.taslak siirler/.eski/")
+      == CommandResult {}
+    expect run_command("list b.book -m m.model")
+      == CommandResult { stdout: "2\t.taslak\n2\ta.txt\n" }
+  })
+}
+
+test "bind says which name is at fault, and writes nothing" with scenarios {
+  with_book(() => {
+    write_file("yunus", "")
+    write_file("odd/a\tb/c", "")
+    write_file(system.decode_file_name(['a', 0xfd]), "")
+    write_file("loud/\u{1b}c", "")
+    write_file("hidden/.a", "")
+    check_not_bound("ek yeni/mani.txt", 2, `the name "mani.txt" would be shared by two poems`)
+    check_not_bound("siirler yunus", 2, `the name "yunus" is a folder in another poem's name`)
+    check_not_bound("odd", 2, "the name \"a\tb/c\" has a control character")
+    check_not_bound("loud", 2, `the name "\x1bc" has a control character`)
+    check_not_bound(system.decode_file_name(['a', 0xfd]), 2, `the name "a\x{fd}" isn't UTF-8`)
+    check_not_bound("ek lost", 2, `"lost": no such file or folder`)
+    check_not_bound(each("", "hidden"), 2, "the book would be empty: there's no poem in POEMS")
+  })
+}
+
+test "a book is little larger than its packed poems and their names" with scenarios {
+  with_book(() => {
+    var allowed = 64
+    for at, line in listing.lines() {
+      name = line.cut('\t').1 else panic("each line has a tab")
+      folder = if name == "mani.txt" { "ek" } else { "siirler" }
+      expect run_command("pack -m m.model {folder}/{name} -o {at}.verse") == CommandResult {}
+      allowed += bytes_of("{at}.verse").size + name.size + 16
+    }
+
+    expect bytes_of("a.book").size <= allowed
+  })
+}
+
+test "bind doesn't write over a file" with scenarios {
+  with_book(() => {
+    before = bytes_of("a.book")
+    expect run_command("bind -m m.model -o a.book ek") == refusal(2, `"a.book": it already exists`)
+    expect bytes_of("a.book") == before
+  })
+}
+
+test "whatever fails, a book is whole or absent" with scenarios {
+  with_book(() => check_all_or_nothing("bind -m m.model -o b.book siirler"))
+}
+
+test "of two binds with one output, only one writes it" with scenarios {
+  with_book(
+    () => check_concurrent("bind -m m.model -o b.book ek", "bind -m m.model -o b.book yeni")
+  )
+}
