@@ -65,6 +65,17 @@ fn list_poems(file: cli.File, options: ListOptions) {
   if not is_sound { fail damaged(file) }
 }
 
+fn read_poem(file: cli.File, name: Str, saved: SavedModel) -> List<u8> {
+  book = read_book(file, saved)
+  entry = book.find(system.raw_name_bytes(name)) else {
+    // The name may be one that was lost.
+    if book.is_damaged { fail damaged(file) }
+    fail BadRequest { message: "{file.text()} has no poem named \"{name}\"" }
+  }
+
+  packing.unpack_body(saved.model, entry.body) catch _ { fail damaged(file) }
+}
+
 fn read_book(file: cli.File, saved: SavedModel) -> Book {
   bytes = io.reader(file.path()).read_all()
   books.read(bytes, saved.id) catch e { fail BadInput { message: "{file.text()} {e.message}" } }

@@ -3,6 +3,7 @@ import server/scenarios {
   CommandResult, check_all_or_nothing, check_concurrent, read_file, read_file_bytes, run_command,
   write_file,
 }
+import ./book_file
 
 const ilim = "İlim ilim bilmektir\r\nİlim kendin bilmektir\nSAATler ılık"
 
@@ -103,4 +104,69 @@ test "of two binds with one output, only one writes it" with scenarios {
   with_book(
     () => check_concurrent("bind -m m.model -o b.book ek", "bind -m m.model -o b.book yeni")
   )
+}
+
+test "read gives one poem, to a new file or to standard output" with scenarios {
+  with_book(() => {
+    expect run_command("read a.book yunus/ilim.txt -m m.model") == CommandResult { stdout: ilim }
+    expect run_command("read a.book boş.txt -m m.model") == CommandResult {}
+    expect run_command("read a.book yunus/ilim.txt -m m.model -o back") == CommandResult {}
+    expect run_command("read a.book mani.txt -m m.model -o back")
+      == refusal(2, `"back": it already exists`)
+    expect read_file("back") == ilim
+
+    for name in ["yunus", "ilim.txt", "irmak.txt", "./mani.txt", ".taslak"] {
+      expect run_command("read a.book {name} -m m.model")
+        == refusal(2, "a.book has no poem named \"{name}\"")
+    }
+  })
+}
+
+fn damage_report(stdout: Str = "") -> CommandResult {
+  CommandResult { ..refusal(1, "bad.book is damaged, and may have lost poems"), stdout }
+}
+
+// Makes bad.book from a.book, by changing the first byte of `part`.
+fn damage(part: Str) {
+  var file = bytes_of("a.book")
+  at = file.find_bytes(part) else panic("the book has it")
+  file[at] ^= 1
+  write_file("bad.book", file)
+}
+
+test "a damaged book still gives its sound poems" with scenarios {
+  with_book(() => {
+    damage("mani.txt")
+    expect run_command("read bad.book yunus/ilim.txt -m m.model") == CommandResult { stdout: ilim }
+    for name in ["mani.txt", "lani.txt", "other"] {
+      expect run_command("read bad.book {name} -m m.model") == damage_report()
+    }
+
+    expect run_command("list bad.book -m m.model")
+      == damage_report(listing.replace("22\tmani.txt\n", ""))
+  })
+}
+
+test "damage is reported even if no poem is lost" with scenarios {
+  with_book(() => {
+    damage("SLB1")
+    expect run_command("read bad.book other -m m.model") == damage_report()
+    expect run_command("list bad.book -m m.model") == damage_report(listing)
+  })
+}
+
+// Makes bad.book, with right checksums. It has `record`, and then a sound poem named z.
+fn forge(record: [u8]) {
+  saved = model_file.read(bytes_of("m.model"))
+  sound = concat(["z\0", packing.pack_body(saved, "gül")])
+  write_file("bad.book", book_file.write([copy record, sound], saved.id))
+}
+
+test "a forged poem that doesn't unpack is damage" with scenarios {
+  with_book(() => {
+    forge(concat(["a\0", List.filled(40, u8(0xfe))]))
+    expect run_command("read bad.book a -m m.model") == damage_report()
+    expect run_command("read bad.book z -m m.model") == CommandResult { stdout: "gül" }
+    expect run_command("list bad.book -m m.model") == damage_report("4\tz\n")
+  })
 }

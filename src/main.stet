@@ -21,13 +21,14 @@ claim never uses files except [files.read, io.save_new]
 
 // Packs Turkish poems, using stems and suffixes that it learns from samples.
 type Command =
-  | learn(poems: Poems, LearnOptions)         // make a model from sample poems, one in each file
-  | pack(poem: cli.FileOrDash?, Options)      // pack a poem
-  | unpack(packed: cli.FileOrDash?, Options)  // get a poem back
-  | split(poem: cli.FileOrDash?, Options)     // show how a poem's words are split
-  | pieces(Options)                           // list a model's stems and suffixes
-  | bind(poems: List<cli.File>, BindOptions)  // make a book from files and folders of poems
-  | list(book: cli.File, ListOptions)         // list a book's poems, with their sizes
+  | learn(poems: Poems, LearnOptions)          // make a model from sample poems, one in each file
+  | pack(poem: cli.FileOrDash?, Options)       // pack a poem
+  | unpack(packed: cli.FileOrDash?, Options)   // get a poem back
+  | split(poem: cli.FileOrDash?, Options)      // show how a poem's words are split
+  | pieces(Options)                            // list a model's stems and suffixes
+  | bind(poems: List<cli.File>, BindOptions)   // make a book from files and folders of poems
+  | list(book: cli.File, ListOptions)          // list a book's poems, with their sizes
+  | read(book: cli.File, name: Text, Options)  // get one poem from a book
 
 type Poems = List<cli.File> where it.size > 0
 
@@ -76,6 +77,8 @@ fn run(command: Command) {
     :pieces(options) => write_output(options, display.list_pieces(read_model(options.model).model))
     :bind(poems, options) => bind(poems, options)
     :list(book, options) => list_poems(book, options)
+    :read(book, name, options) =>
+      write_output(options, read_poem(book, name, read_model(options.model)))
   }
 }
 
