@@ -170,3 +170,77 @@ test "a forged poem that doesn't unpack is damage" with scenarios {
     expect run_command("list bad.book -m m.model") == damage_report("4\tz\n")
   })
 }
+
+// Checks that `folder` has each poem of siirler that isn't hidden.
+fn check_unbound(folder: Str) {
+  for (path, text) in collection {
+    name = path.strip_prefix("siirler/") else continue
+    expected: [u8]? = if name.starts_with(".") { none } else { text }
+    expect read_file_bytes("{folder}/{name}") == expected
+  }
+}
+
+test "unbind writes each poem under its name" with scenarios {
+  with_book(() => {
+    expect run_command("unbind a.book -m m.model -o out") == CommandResult {}
+    check_unbound("out")
+    expect read_file("out/mani.txt") == read_file("ek/mani.txt")
+    expect run_command("bind -m m.model -o b.book out") == CommandResult {}
+    expect bytes_of("b.book") == bytes_of("a.book")
+  })
+}
+
+test "an odd name comes back exactly" with scenarios {
+  with_book(() => {
+    // The last is one of the characters that stand for a bad byte in a path.
+    odd = each(".taslak", ".Partial-tree-of-a", "-a b", `a\b`, "gu\u{308}l", "\u{10fefd}")
+    name = system.decode_file_name(odd)
+    write_file(name, ilim)
+    expect run_command("bind -m m.model -o b.book -- '{name}'") == CommandResult {}
+    expect run_command("list b.book -m m.model") == CommandResult { stdout: "59\t{odd}\n" }
+    expect run_command("read -m m.model b.book -- '{name}'") == CommandResult { stdout: ilim }
+    expect run_command("unbind b.book -m m.model -o out") == CommandResult {}
+    expect read_file("out/{name}") == ilim
+  })
+}
+
+test "unbind writes nothing if the folder exists" with scenarios {
+  with_book(() => {
+    target = each("yeni", "empty.txt")
+    expect run_command("unbind a.book -m m.model -o {target}")
+      == refusal(2, "\"{target}\": it already exists")
+    expect read_file("yeni/mani.txt") == "Şu dağlar olmasaydı\n" and read_file("empty.txt") == ""
+    expect read_file("yeni/Irmak.txt") is none
+  })
+}
+
+test "unbind writes the sound poems of a damaged book" with scenarios {
+  with_book(() => {
+    part = each("mani.txt", "SLB1")
+    damage(part)
+    expect run_command("unbind bad.book -m m.model -o out") == damage_report()
+    check_unbound("out")
+    expect read_file("out/mani.txt") == if part == "SLB1" { read_file("ek/mani.txt") } else { none }
+    expect read_file("out/lani.txt") is none
+  })
+}
+
+test "a forged name is never written" with scenarios {
+  with_book(() => {
+    forge(concat([each("../x", "/x", "a/../../x", ".git/x"), [0, 0xff, 'a']]))
+    expect run_command("unbind bad.book -m m.model -o out") == damage_report()
+    expect read_file("out/z") == "gül"
+    for path in ["x", "/x", "out/x", "out/.git/x"] { expect read_file(path) is none }
+  })
+}
+
+test "whatever fails, an unbound folder is whole or absent" with scenarios {
+  with_book(() => check_all_or_nothing("unbind a.book -m m.model -o out"))
+}
+
+test "of two unbinds with one folder, only one writes it" with scenarios {
+  with_book(() => {
+    expect run_command("bind -m m.model -o b.book yeni") == CommandResult {}
+    check_concurrent("unbind b.book -m m.model -o out", "unbind a.book -m m.model -o out")
+  })
+}

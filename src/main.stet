@@ -2,6 +2,8 @@
 part book_commands
 
 import cli
+import error
+import file_trees
 import io
 import system
 import ./books { Book, Entry }
@@ -17,7 +19,16 @@ import ./vowel_classes
 
 // No file is ever replaced or removed. Losing a model would lose every poem that was packed with
 // it.
-claim never uses files except [files.read, io.save_new]
+claim never uses files except [
+  files.read,
+  io.save_new,
+  file_trees.save_tree_with,
+  file_trees.TreeWriter.add_file,
+]
+
+claim before file_trees.save_tree_with(_, options, _) {
+  not options.replace_target and not options.allow_empty_target
+}
 
 // Packs Turkish poems, using stems and suffixes that it learns from samples.
 type Command =
@@ -29,6 +40,7 @@ type Command =
   | bind(poems: List<cli.File>, BindOptions)   // make a book from files and folders of poems
   | list(book: cli.File, ListOptions)          // list a book's poems, with their sizes
   | read(book: cli.File, name: Text, Options)  // get one poem from a book
+  | unbind(book: cli.File, UnbindOptions)      // write a book's poems to a new folder
 
 type Poems = List<cli.File> where it.size > 0
 
@@ -59,6 +71,7 @@ fn main() -> u8 {
       BadInput(bad) => io.report(1, "verse: {system.unquoted_line(bad.message)}")
       BadRequest(bad) => io.report(2, "verse: {system.unquoted_line(bad.message)}")
       io.Error(e) => io.report(2, "verse: {e}")
+      error.Error(e) => io.report(2, "verse: {e}")
     }
   }
 
@@ -79,6 +92,7 @@ fn run(command: Command) {
     :list(book, options) => list_poems(book, options)
     :read(book, name, options) =>
       write_output(options, read_poem(book, name, read_model(options.model)))
+    :unbind(book, options) => unbind(book, options)
   }
 }
 
