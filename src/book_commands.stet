@@ -2,8 +2,11 @@
 part of main
 
 data BindOptions {
-  model: cli.File,  // the model to pack the poems with
-  out: cli.File,    // a new file for the book
+  model: cli.File,        // the model to pack the poems with
+  out: cli.File,          // a new file for the book
+  from: cli.File?,        // an older book, whose poems are taken too
+  from_model: cli.File?,  // the older book's model, if it's another
+  drop: List<Text>,       // a poem of the older book to leave out
 }
 
 data ListOptions {
@@ -15,25 +18,57 @@ data UnbindOptions {
   out: cli.File,    // a new folder for the poems
 }
 
-BindOptions is cli.Cli { model as "-m --model", out as "-o --out" }
+BindOptions is cli.Cli {
+  model as "-m --model", out as "-o --out", drop as "--drop NAME"
+}
+
 ListOptions is cli.Cli { model as "-m --model" }
 UnbindOptions is cli.Cli { model as "-m --model", out as "-o --out FOLDER" }
 
 fn bind(poems: [cli.File], options: BindOptions) {
+  if options.from is none {
+    if not options.drop.is_empty() { fail BadRequest { message: "--drop needs --from" } }
+    if options.from_model is not none { fail BadRequest { message: "--from-model needs --from" } }
+  }
+
   saved = read_model(options.model)
-  var entries = List<Entry>()
+  var entries = carry_over(options, saved)
   for given in poems { entries.append(gather(given, saved)) }
 
   file = books.write(entries, saved.id) catch failure {
     message = match failure {
       books.BadName(bad) => "the name {quoted(bad.name)} {bad.fault.message}"
-      books.Empty(_) => "the book would be empty: there's no poem in POEMS"
+      books.Empty(_) => "the book would be empty: neither POEMS nor --from gives it a poem"
     }
 
     fail BadRequest { message }
   }
 
   io.save_new(options.out.path(), file)
+}
+
+// Packs the older book's poems anew, except for those that are dropped.
+fn carry_over(options: BindOptions, saved: SavedModel) -> List<Entry> {
+  file = options.from else return []
+  older = if options.from_model is some(other) { read_model(other) } else { saved }
+  book = read_book(file, older)
+  dropped = Set.of(options.drop.map(name => system.raw_name_bytes(name)))
+
+  var entries = List<Entry>()
+  is_sound = book.unpack_each(older.model, (name, poem) => {
+    if not dropped.has(name) {
+      entries.push(Entry { name, body: packing.pack_body(saved, poem) })
+    }
+  })
+
+  if not is_sound { fail damaged(file) }
+  for name in dropped {
+    if book.find(name) is none {
+      fail BadRequest { message: "--drop: {file.text()} has no poem named {quoted(name)}" }
+    }
+  }
+
+  entries
 }
 
 // Packs a file, or the files below a folder.

@@ -4,6 +4,7 @@ import server/scenarios {
   write_file,
 }
 import ./book_file
+import ./fixtures { saved_file }
 
 const ilim = "İlim ilim bilmektir\r\nİlim kendin bilmektir\nSAATler ılık"
 
@@ -70,7 +71,11 @@ test "bind says which name is at fault, and writes nothing" with scenarios {
     check_not_bound("loud", 2, `the name "\x1bc" has a control character`)
     check_not_bound(system.decode_file_name(['a', 0xfd]), 2, `the name "a\x{fd}" isn't UTF-8`)
     check_not_bound("ek lost", 2, `"lost": no such file or folder`)
-    check_not_bound(each("", "hidden"), 2, "the book would be empty: there's no poem in POEMS")
+    check_not_bound(
+      each("", "hidden"),
+      2,
+      "the book would be empty: neither POEMS nor --from gives it a poem",
+    )
   })
 }
 
@@ -242,5 +247,80 @@ test "of two unbinds with one folder, only one writes it" with scenarios {
   with_book(() => {
     expect run_command("bind -m m.model -o b.book yeni") == CommandResult {}
     check_concurrent("unbind b.book -m m.model -o out", "unbind a.book -m m.model -o out")
+  })
+}
+
+test "a poem is corrected by dropping it and giving the new file" with scenarios {
+  with_book(() => {
+    check_not_bound(
+      "--from a.book yeni/mani.txt",
+      2,
+      `the name "mani.txt" would be shared by two poems`,
+    )
+
+    changes = "--from a.book --from-model m.model --drop mani.txt --drop boş.txt yeni/mani.txt"
+    expect run_command("bind -m n.model -o b.book {changes}") == CommandResult {}
+    expect run_command("read b.book yunus/ilim.txt -m n.model") == CommandResult { stdout: ilim }
+    expect run_command("read b.book mani.txt -m n.model").stdout == "Şu dağlar olmasaydı\n"
+    expect run_command("list b.book -m n.model")
+      == CommandResult { stdout: listing.replace("0\tboş.txt\n22", "23") }
+    expect run_command("unbind b.book -m m.model -o out")
+      == refusal(1, "b.book wasn't bound with this model")
+  })
+}
+
+test "a book that's moved to another model is the one that its files would give" with scenarios {
+  with_book(() => {
+    write_file("old.model", saved_file("v1/folk.model"))
+    other = each("m.model", "n.model", "old.model")
+    expect run_command("bind -m {other} -o moved --from a.book --from-model m.model")
+      == CommandResult {}
+    expect run_command("bind -m {other} -o fresh ek siirler") == CommandResult {}
+    expect bytes_of("moved") == bytes_of("fresh")
+    expect run_command("unbind moved -m {other} -o out") == CommandResult {}
+    check_unbound("out")
+
+    expect run_command("bind -m m.model -o back --from moved --from-model {other}")
+      == CommandResult {}
+    expect bytes_of("back") == bytes_of("a.book")
+  })
+}
+
+test "bind says which option is at fault, and writes nothing" with scenarios {
+  with_book(() => {
+    check_not_bound("--drop mani.txt ek", 2, "--drop needs --from")
+    check_not_bound("--from-model m.model ek", 2, "--from-model needs --from")
+    check_not_bound("--from a.book --drop yunus", 2, `--drop: a.book has no poem named "yunus"`)
+
+    expect run_command("bind -m m.model -o one.book ek") == CommandResult {}
+    check_not_bound(
+      "--from one.book --drop mani.txt --drop mani.txt",
+      2,
+      "the book would be empty: neither POEMS nor --from gives it a poem",
+    )
+  })
+}
+
+test "nothing is bound from a damaged book, even if its lost poem is dropped" with scenarios {
+  with_book(() => {
+    damage(each("mani.txt", "SLB1"))
+    arguments = "--from bad.book {each("", "--drop mani.txt")}"
+    check_not_bound(arguments, 1, "bad.book is damaged, and may have lost poems")
+  })
+}
+
+test "the wrong model, or a file that isn't a book, gives only a message" with scenarios {
+  with_book(() => {
+    for command in ["list _", "read _ mani.txt", "unbind _ -o out", "bind --from _ -o out"] {
+      expect run_command(command.replace("_", "a.book -m n.model"))
+        == refusal(1, "a.book wasn't bound with this model")
+      for other in ["empty.txt", "m.model"] {
+        expect run_command(command.replace("_", "{other} -m m.model"))
+          == refusal(1, "{other} isn't a book that this version can read")
+      }
+    }
+
+    // This would be refused if any of those had made a file or a folder.
+    expect run_command("unbind a.book -m m.model -o out") == CommandResult {}
   })
 }
