@@ -59,11 +59,11 @@ pub fn read(file: [u8], model_id: u32) -> List<List<u8>?> {
 
   var records = List<List<u8>?>(), end = 0
   for index in 0..header.count {
-    bytes = file.slice(place_at(index), place_at(index + 1)) else break
+    if place_at(index + 1) > file.size { break }
 
     // Forged places that overlap could have the whole file read again for each record.
-    if read_place(bytes, header.seed(index)) is some(place) and end <= place.start <= place.end {
-      records.push(read_record(file, place, header.seed(index)))
+    if read_place(file, header, index) is some(place) and end <= place.start <= place.end {
+      records.push(read_part(file, header, index, place.start, place.end))
       end = place.end
     } else {
       records.push(none)
@@ -119,15 +119,21 @@ fn write_place(place: Place, seed: u32) -> List<u8> {
   checksum.seal(content, seed)
 }
 
-fn read_place(bytes: [u8], seed: u32) -> Place? {
-  require bytes.size == place_size
-
-  content = try checksum.unseal(bytes, seed)
+fn read_place(file: [u8], header: Header, index: Number) -> Place? {
+  content = try read_part(file, header, index, place_at(index), place_at(index + 1))
   Place { start: load_number(content, 0), end: load_number(content, number_size) }
 }
 
-fn read_record(file: [u8], place: Place, seed: u32) -> [u8]? {
-  checksum.unseal(try file.slice(place.start, place.end), seed)
+// Unseals a record or its place, which was written at `start..end`. If bytes were lost or added
+// before it, it's still as far from the end of the file.
+fn read_part(file: [u8], header: Header, index: Int, start: Size, end: Size) -> [u8]? {
+  shift = file.size - header.file_size
+  unseal_at(file, start, end, header.seed(index))
+    else unseal_at(file, start + shift, end + shift, header.seed(index))
+}
+
+fn unseal_at(file: [u8], start: Int, end: Int, seed: u32) -> [u8]? {
+  checksum.unseal(try file.slice(start, end), seed)
 }
 
 fn put_number(edit bytes: List<u8>, number: Number) {

@@ -47,6 +47,15 @@ test "two changed bytes lose at most two records, unless there's one in each hea
   }
 }
 
+test "a byte that's lost or added loses at most one record" {
+  records = tricky_records()
+  file = write(records, model_id)
+  for at in 0..file.size {
+    expect count_lost(file[..at] + file[at + 1..], records) <= 1
+    expect count_lost(file[..at] + ['\r'] + file[at..], records) <= 1
+  }
+}
+
 test "a book that's cut short keeps the records before the cut" {
   records = tricky_records()
   file = write(records, model_id)
