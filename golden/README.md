@@ -14,3 +14,6 @@ version in the model file's first four bytes, and a folder of its own here.
 | finnish | three vowel classes that aren't the built-in ones | vowels that harmony passes over |
 | hungarian, in v1/ only | two classes that overlap | one ending as two pieces, and a word that changes case |
 | blank | no pieces at all | only spelling |
+
+books/ has a book in the format SLB1 for each version's folk model, with four of that model's poems.
+src/books.tests reads each, and binds its poems again to the same bytes.

@@ -1,3 +1,6 @@
+import ./fixtures { saved_file }
+import ./model_file
+
 const model_id: u32 = 7
 
 fn entries_of(named: [Text]) -> List<Entry> {
@@ -69,4 +72,18 @@ test "any other book that bind couldn't have written is damaged" {
   nothing = Book { entries: [], is_damaged: true }
   expect read(book_file.write([], model_id), model_id) == nothing
   expect read(book_file.write([['a'], [0xfd, 0, 'a']], model_id), model_id) == nothing
+}
+
+// If this fails, books that people already have can't be read. Give the new format a new version.
+test "saved books can still be read, with a model of either version" {
+  version = each("v1", "v2")
+  saved = model_file.read(saved_file("{version}/folk.model"))
+  file = saved_file("books/{version}.folk.book")
+  entries = ["bytes", "empty", "harmony", "stored"].map(poem => Entry {
+    name: concat(["şiirler/{poem}.txt"]),
+    body: packing.pack_body(saved, saved_file("{version}/folk.{poem}.txt")),
+  })
+
+  expect read(file, saved.id) == Book { entries, is_damaged: false }
+  expect write(entries, saved.id) == file
 }
