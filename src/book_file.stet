@@ -11,6 +11,8 @@
 // A CRC is only sure to notice a changed byte if it's taken over the right stretch of the file. So
 // each part is found by a fixed position, or by numbers that have been checked. Nothing is found by
 // searching, since a poem can hold any bytes, and even another book.
+part proofs/layout
+
 import crc
 import ./checksum
 
@@ -31,6 +33,9 @@ pub table Unreadable | message: Str {
 }
 
 pub fn write(records: [List<u8>], model_id: u32) -> List<u8> {
+  claim is_laid_out(result, records, model_id)
+  claim result.size == 52 + records.sum(record => record.size + 18)
+
   first_start = place_at(records.size)
   header = Header {
     model_id,
@@ -41,6 +46,13 @@ pub fn write(records: [List<u8>], model_id: u32) -> List<u8> {
 
   var places = List<u8>(), sealed = List<u8>()
   for index, record in records {
+    invariant places.size == index * place_size
+    invariant first_start + sealed.size == start_of(records, index)
+    invariant every done in 0..index { has_place(places, done * place_size, header, records, done) }
+    invariant every done in 0..index {
+      has_record(sealed, start_of(records, done) - first_start, header, records, done)
+    }
+
     start = first_start + sealed.size
     sealed.append(checksum.seal(record, header.seed(index)))
     places.append(write_place(Place { start, end: first_start + sealed.size }, header.seed(index)))
@@ -51,6 +63,12 @@ pub fn write(records: [List<u8>], model_id: u32) -> List<u8> {
 
 // Returns the records in order, with none for each one that's lost.
 pub fn read(file: [u8], model_id: u32) -> List<List<u8>?> {
+  claim succeeds == (find_header(file)?.model_id == model_id)
+  claim if succeeds and find_header(file) is some(found) and has_orderly_places(file, found) {
+    result.size == found.count
+      and every index, record in result { is_found(record, file, found, index) }
+  }
+
   header = find_header(file) else {
     fail if file.starts_with(magic) { Unreadable.damaged } else { Unreadable.not_a_book }
   }
@@ -59,6 +77,14 @@ pub fn read(file: [u8], model_id: u32) -> List<List<u8>?> {
 
   var records = List<List<u8>?>(), end = 0
   for index in 0..header.count {
+    invariant records.size == index
+    invariant if has_orderly_places(file, header) {
+      (every done, record in records { is_found(record, file, header, done) })
+        and every later in index..header.count {
+          if read_place(file, header, later) is some(next) { end <= next.start }
+        }
+    }
+
     if place_at(index + 1) > file.size { break }
 
     // Forged places that overlap could have the whole file read again for each record.
@@ -86,6 +112,8 @@ fn Header.seed(self, index: Int) -> u32 { @book_id ^ u32.wrap(index) }
 fn place_at(index: Int) -> Int { header_size + index * place_size }
 
 fn write_header(header: Header) -> List<u8> {
+  claim result.size == header_size and read_header(result) == header
+
   var content = copy magic.bytes
   content.put_le32(header.model_id)
   content.put_le32(header.book_id)
@@ -113,6 +141,8 @@ fn read_header(bytes: [u8]) -> Header? {
 }
 
 fn write_place(place: Place, seed: u32) -> List<u8> {
+  claim result.size == place_size and is_place(result, place.start, place.end, seed)
+
   var content = List<u8>()
   put_number(edit content, place.start)
   put_number(edit content, place.end)
