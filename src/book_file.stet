@@ -63,7 +63,7 @@ pub fn write(records: [List<u8>], model_id: u32) -> List<u8> {
 
 // Returns the records in order, with none for each one that's lost.
 pub fn read(file: [u8], model_id: u32) -> List<List<u8>?> {
-  claim succeeds == (find_header(file)?.model_id == model_id)
+  claim succeeds == has_header(file, model_id)
   claim if succeeds and find_header(file) is some(found) and has_orderly_places(file, found) {
     result.size == found.count
       and every index, record in result { is_found(record, file, found, index) }

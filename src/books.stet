@@ -3,6 +3,8 @@
 //   the name
 //   a zero byte, which no name has
 //   the body of the packed poem
+part proofs/entries
+
 import ./book_file
 import ./model { Model }
 import ./names { Fault }
@@ -17,9 +19,20 @@ pub data BadName { name: List<u8>, fault: Fault }
 pub data Empty {}
 
 pub fn write(take entries: List<Entry>, model_id: u32) -> List<u8> {
+  claim if succeeds {
+    can_be_bound(by_name(old entries))
+      and is_book_of(result, by_name(old entries), model_id)
+      and result == lay_out(by_name(old entries), model_id)
+  }
+
+  // A body is 4 bytes smaller than the poem that `pack` writes.
+  claim if succeeds {
+    result.size <= 64 + (old entries).sum(entry => (entry.body.size + 4) + entry.name.size + 16)
+  }
+
   if entries.is_empty() { fail Empty {} }
 
-  entries.sort_by(entry => entry.name[..])
+  entries = by_name(entries)
   sorted = entries.map(entry => entry.name)
   for at, name in sorted {
     if (names.fault(name) else names.clash(sorted, at)) is some(fault) {
@@ -31,9 +44,14 @@ pub fn write(take entries: List<Entry>, model_id: u32) -> List<u8> {
 }
 
 pub fn read(file: [u8], model_id: u32) -> Book {
-  var found = book_file.read(file, model_id).filter_map(record => read_entry(try record))
-  found.sort_by(entry => entry.name[..])
-  entries = without_clashes(found)
+  // This holds for a forged book too.
+  claim if succeeds {
+    every entry in result.entries { names.stays_inside(entry.name) }
+  }
+
+  claim if sound_entries(file, model_id) returns found { succeeds and result.entries == found }
+
+  entries = sound_entries(file, model_id)
 
   // The same entries always make the same book, so this notices damage to any part of the file.
   is_damaged = entries.is_empty() or lay_out(entries, model_id) != file
@@ -41,6 +59,13 @@ pub fn read(file: [u8], model_id: u32) -> Book {
 }
 
 pub fn Book.find(self, name: [u8]) -> read Entry? {
+  claim if result is some(found) { found.name == name and @entries.has(found) }
+  claim if are_apart(@entries) {
+    every wanted in @entries {
+      if wanted.name == name { result == wanted }
+    }
+  }
+
   entry = try @entries.get(@entries.partition_point(other => other.name < name))
   if entry.name == name { entry } else { none }
 }
@@ -61,19 +86,81 @@ pub fn Book.unpack_each<E>(self, model: Model, handle: fn([u8], [u8]) fails E) -
   is_sound
 }
 
+fn sound_entries(file: [u8], model_id: u32) -> List<Entry> {
+  without_clashes(by_name(read_entries(book_file.read(file, model_id))))
+}
+
 fn lay_out(entries: [Entry], model_id: u32) -> List<u8> {
-  book_file.write(entries.map(entry => entry.name + [0] + entry.body), model_id)
+  claim result.size == size_of(entries) and is_book_of(result, entries, model_id)
+
+  records = records_of(entries)
+  proof sizes_add_up(entries, records)
+  file = book_file.write(records, model_id)
+  prove has_records(file, records, entries, model_id)
+  file
+}
+
+fn records_of(entries: [Entry]) -> List<List<u8>> {
+  claim result.size == entries.size
+  claim every at, entry in entries { result[at] == entry.name + [0] + entry.body }
+
+  entries.map(entry => entry.name + [0] + entry.body)
+}
+
+fn by_name(take entries: List<Entry>) -> List<Entry> {
+  claim is_permutation(result, old entries) and are_in_order(result)
+  claim if are_apart(old entries) { result == old entries }
+
+  entries.sort_by(entry => entry.name[..])
+  entries
+}
+
+fn read_entries(records: [List<u8>?]) -> List<Entry> {
+  claim every entry in result { names.stays_inside(entry.name) }
+  claim every entries: List<Entry> {
+    every lost: Int {
+      if are_records_but(records, entries, lost) { result == all_but(entries, lost) }
+    }
+  }
+
+  var found = List<Entry>()
+  for at, record in records {
+    invariant found.size <= at
+    invariant every entry in found { names.stays_inside(entry.name) }
+    invariant every entries: List<Entry> {
+      every lost: Int {
+        if are_records_but(records, entries, lost) { found == all_but(entries[..at], lost) }
+      }
+    }
+
+    if record is some(bytes) and read_entry(bytes) is some(entry) { found.push(entry) }
+  }
+
+  found
 }
 
 fn read_entry(record: [u8]) -> Entry? {
+  claim every entry: Entry {
+    if names.fault(entry.name) is none and record == entry.name + [0] + entry.body {
+      result == entry
+    }
+  }
+
   (name, some(body)) = record.cut(0) else return none
   if names.fault(name) is none { Entry { name, body } } else { none }
 }
 
 fn without_clashes(take entries: List<Entry>) -> List<Entry> {
+  claim every entry in result { (old entries).has(entry) }
+  claim if are_apart(old entries) { result == old entries }
+
   sorted = entries.map(entry => entry.name)
   var kept = List<Entry>()
   for at, entry in take entries {
+    invariant kept.size <= at
+    invariant every other in kept { (old entries).has(other) }
+    invariant if are_apart(old entries) { kept == (old entries)[..at] }
+
     if names.clash(sorted, at) is none { kept.push(entry) }
   }
 

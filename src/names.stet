@@ -16,6 +16,10 @@ pub table Fault | message: Str {
 
 // What's wrong with a name by itself, if anything.
 pub fn fault(name: [u8]) -> Fault? {
+  claim if result is none { stays_inside(name) }
+  claim never panics
+  claim terminates
+
   text = name.utf8() else return :not_utf8
   if text.has_controls() { return :has_control }
   if name.size > max_path_bytes { return :not_a_path }
@@ -32,6 +36,13 @@ pub fn fault(name: [u8]) -> Fault? {
 
 // How the name at `at` clashes with another in a sorted list, if it does.
 pub fn clash(sorted: [List<u8>], at: Int) -> Fault? {
+  require 0 <= at < sorted.size
+
+  claim if is_in_order(sorted) {
+    (result is none)
+      == every other in 0..sorted.size { other == at or not clashes(sorted[at], sorted[other]) }
+  }
+
   name = sorted[at]
   if sorted.get(at - 1) == name or sorted.get(at + 1) == name { return :repeated }
 
@@ -39,6 +50,21 @@ pub fn clash(sorted: [List<u8>], at: Int) -> Fault? {
   folder = name + ['/']
   first = try sorted.get(sorted.partition_point(other => other < folder))
   if first.starts_with(folder) { :is_folder } else { none }
+}
+
+// Whether a path can only lead down from a folder. A zero byte would cut it short.
+pub spec fn stays_inside(path: [u8]) -> Bool {
+  not path.has(0) and every part in path.parts('/') { part != "" and part != "." and part != ".." }
+}
+
+pub spec fn clashes(name: [u8], other: [u8]) -> Bool {
+  name == other or (name + ['/']).is_prefix_of(other)
+}
+
+pub spec fn is_in_order(sorted: [List<u8>]) -> Bool {
+  every a in 0..sorted.size {
+    every b in a..sorted.size { sorted[a] <= sorted[b] }
+  }
 }
 
 pub fn without_folders(path: Str) -> Str { path.cut_last('/').1 else path }

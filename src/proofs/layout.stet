@@ -11,6 +11,7 @@ pub proof fn a_changed_byte_loses_one_record(
 ) {
   require is_laid_out(file, records, model_id), differs_only_at(file, changed, at)
 
+  claim has_header(changed, model_id)
   claim read(changed, model_id).size == records.size
   claim every index, record in read(changed, model_id) {
     record == records[index] or (record is none and changed != file and is_hit(records, index, at))
@@ -48,6 +49,10 @@ pub spec fn differs_only_at(file: [u8], changed: [u8], at: Int) -> Bool {
 pub spec fn is_hit(records: [List<u8>], index: Int, at: Int) -> Bool {
   index * place_size <= at - header_size < (index + 1) * place_size
     or start_of(records, index) <= at < start_of(records, index + 1)
+}
+
+pub spec fn has_header(file: [u8], model_id: u32) -> Bool {
+  find_header(file)?.model_id == model_id
 }
 
 pub spec fn is_laid_out(file: [u8], records: [List<u8>], model_id: u32) -> Bool {
