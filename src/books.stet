@@ -93,11 +93,7 @@ fn sound_entries(file: [u8], model_id: u32) -> List<Entry> {
 fn lay_out(entries: [Entry], model_id: u32) -> List<u8> {
   claim result.size == size_of(entries) and is_book_of(result, entries, model_id)
 
-  records = records_of(entries)
-  proof sizes_add_up(entries, records)
-  file = book_file.write(records, model_id)
-  prove has_records(file, records, entries, model_id)
-  file
+  book_file.write(records_of(entries), model_id)
 }
 
 fn records_of(entries: [Entry]) -> List<List<u8>> {
@@ -125,8 +121,6 @@ fn read_entries(records: [List<u8>?]) -> List<Entry> {
 
   var found = List<Entry>()
   for at, record in records {
-    invariant found.size <= at
-    invariant every entry in found { names.stays_inside(entry.name) }
     invariant every entries: List<Entry> {
       every lost: Int {
         if are_records_but(records, entries, lost) { found == all_but(entries[..at], lost) }
@@ -158,8 +152,6 @@ fn without_clashes(take entries: List<Entry>) -> List<Entry> {
   var kept = List<Entry>()
   for at, entry in take entries {
     invariant kept.size <= at
-    invariant every other in kept { (old entries).has(other) }
-    invariant if are_apart(old entries) { kept == (old entries)[..at] }
 
     if names.clash(sorted, at) is none { kept.push(entry) }
   }

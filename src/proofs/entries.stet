@@ -119,8 +119,6 @@ proof fn all_but_one_are_found(
     book_file.a_changed_byte_loses_one_record(records, model_id, file, changed, at)
   }
 
-  prove book_file.has_header(changed, model_id)
-
   found = book_file.read(changed, model_id)
   prove every records: List<List<u8>> {
     if has_records(file, records, entries, model_id) {
@@ -132,22 +130,11 @@ proof fn all_but_one_are_found(
   }
 
   missing = first_lost(found)
-  prove read_entries(found) == all_but(entries, missing)
   prove are_apart(all_but(entries, missing))
-  prove sound_entries(changed, model_id) == all_but(entries, missing)
 }
 
 spec fn size_of(entries: [Entry]) -> Int {
   52 + entries.sum(entry => entry.name.size + entry.body.size + 19)
-}
-
-proof fn sizes_add_up(entries: [Entry], records: [List<u8>]) {
-  require records.size == entries.size
-  require every at, entry in entries { records[at].size == entry.name.size + 1 + entry.body.size }
-
-  claim size_of(entries) == 52 + records.sum(record => record.size + 18)
-
-  if entries.size > 0 { sizes_add_up(entries[1..], records[1..]) }
 }
 
 proof fn only_one_order(a: [Entry], b: [Entry]) {

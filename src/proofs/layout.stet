@@ -36,6 +36,7 @@ pub proof fn only_one_record_is_hit(records: [List<u8>], at: Int) {
     }
   }
 
+  // Each record ends before any later one starts.
   starts_rise(records)
 }
 
@@ -175,6 +176,8 @@ proof fn one_header_survives(file: [u8], changed: [u8], at: Int, header: Header)
   claim find_header(changed) == header
 
   a_part_is_the_same_or_refused(file, changed, at, 0, header_size, 0)
+
+  // If the first is refused, the byte was in it, so the last is the same.
   a_part_is_the_same_or_refused(file, changed, at, file.size - header_size, file.size, 0)
 }
 
