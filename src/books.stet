@@ -19,9 +19,9 @@ pub data BadName { name: List<u8>, fault: Fault }
 pub data Empty {}
 
 pub fn write(take entries: List<Entry>, model_id: u32) -> List<u8> {
+  claim succeeds == can_be_bound(by_name(old entries))
   claim if succeeds {
-    can_be_bound(by_name(old entries))
-      and is_book_of(result, by_name(old entries), model_id)
+    is_book_of(result, by_name(old entries), model_id)
       and result == lay_out(by_name(old entries), model_id)
   }
 
