@@ -94,3 +94,9 @@ test "forged places can't overlap" {
   file = write_header(header) + places + checksum.seal(inner, header.seed(1)) + write_header(header)
   expect count_lost(file, [['a'], inner]) == 1
 }
+
+test "forged numbers with good checksums don't crash" (header: Header, places: List<Place>) {
+  var file = write_header(header)
+  for index, place in places { file.append(write_place(place, header.seed(index))) }
+  expect read(file, header.model_id).size == min(header.count, places.size)
+}
