@@ -1,7 +1,10 @@
 # Notes
 
 ## Open questions
-None.
+- Is a name damage if only another kind of disk could have held it? A Mac allows a file name of 200
+  ş's, and Linux doesn't, since that's over 255 bytes. Here it counts as sound, so `read` gives the
+  poem and `--drop` takes it out. But on Linux, `unbind` of that book exits with 2 and writes
+  nothing.
 
 ## Rules that always hold
 1. Every poem comes back byte for byte, with its line breaks, its dotted and dotless letters, and
@@ -53,10 +56,16 @@ None.
   model is there and whole.
 - A file that's named among POEMS is bound even if it's a link or begins with a dot. Below a folder,
   a link that begins with a dot is passed over, and any other makes `bind` exit with 2.
-- So a poem's name may begin with a dot only if it has no folders. In a book, `.git/config` counts as
-  damage. So does a name that no file could have had: one with a part that's empty, `.`, `..` or
+- So a poem's name may begin with a dot only if it has no folders. In a book, `.git/config` counts
+  as damage. So does a name that no file could have had: one with a part that's empty, `.`, `..` or
   over 255 characters, or one of over 4,096 bytes in all.
 - The control characters are U+0000 to U+001F, and U+007F to U+009F.
 - If a forged book has two poems of one name, both count as damaged. Of `a` and `a/b`, `a` does.
 - A book counts as damaged if it has anything added, or its poems are out of order.
 - A name may be dropped twice in one command.
+- A byte that's lost from a book, or added to it, also costs at most one poem.
+- `read` doesn't unpack the other poems. So if a forger gave one that can't be unpacked a right
+  checksum, `read` of a missing name exits with 2, though `list` finds the damage.
+- `unbind` needs the folder above FOLDER to exist. FOLDER appears whole or not at all, and a killed
+  run may leave `.partial-tree-of-FOLDER` beside it, which the next run removes. Only a poem whose
+  own name begins with `.partial-tree-` is written just after FOLDER appears.
