@@ -1,10 +1,10 @@
 # Notes
 
 ## Open questions
-- Is a name damage if only another kind of disk could have held it? A Mac allows a file name of 200
-  ş's, and Linux doesn't, since that's over 255 bytes. Here it counts as sound, so `read` gives the
-  poem and `--drop` takes it out. But on Linux, `unbind` of that book exits with 2 and writes
-  nothing.
+- Should a short name work in a book that has lost a poem? Here it doesn't: `read` says `damaged`
+  and exits with 1, even if the name fits one sound poem, or several. The lost poem's name is
+  unknown, and may be NAME itself. If `mani.txt` were lost, `read mani.txt` would otherwise give
+  `halk/mani.txt`, against rules 6, 11 and 15. If the damage lost no poem, short names work.
 
 ## Rules that always hold
 1. Every poem comes back byte for byte, with its line breaks, its dotted and dotless letters, and
@@ -28,6 +28,9 @@
 13. The same names, poems and model give the same book, however they were gathered. It's no larger
     than its poems as `pack` writes them, plus their names, 16 bytes a poem, and 64 bytes.
 14. Even a forged book never makes `unbind` write outside its folder.
+15. `read` of a poem's full name never gives another poem, whatever else the name fits.
+16. A short name gives exactly the bytes that its poem's full name gives. One that fits several
+    poems gives none.
 
 ## Other rules
 - The same samples and vowel classes, in the same order, give the same model. Another release may
@@ -59,13 +62,17 @@
 - So a poem's name may begin with a dot only if it has no folders. In a book, `.git/config` counts
   as damage. So does a name that no file could have had: one with a part that's empty, `.`, `..` or
   over 255 characters, or one of over 4,096 bytes in all.
+- A name that only another kind of disk could hold is sound, though `unbind` may refuse its book.
+- Only one `.txt`, in small letters, is left off for a short name. So `a.txt.txt` is `a.txt` for
+  short, but not `a`, and a poem named `.txt` has no short name.
 - The control characters are U+0000 to U+001F, and U+007F to U+009F.
 - If a forged book has two poems of one name, both count as damaged. Of `a` and `a/b`, `a` does.
 - A book counts as damaged if it has anything added, or its poems are out of order.
 - A name may be dropped twice in one command.
 - A byte that's lost from a book, or added to it, also costs at most one poem.
 - `read` doesn't unpack the other poems. So if a forger gave one that can't be unpacked a right
-  checksum, `read` of a missing name exits with 2, though `list` finds the damage.
+  checksum, `read` of a missing name exits with 2, though `list` finds the damage. That poem's
+  name is known, so it still counts among those that a short name fits.
 - `unbind` needs the folder above FOLDER to exist. FOLDER appears whole or not at all, and a killed
   run may leave `.partial-tree-of-FOLDER` beside it, which the next run removes. Only a poem whose
   own name begins with `.partial-tree-` is written just after FOLDER appears.
