@@ -52,6 +52,18 @@ pub fn clash(sorted: [List<u8>], at: Int) -> Fault? {
   if first.starts_with(folder) { :is_folder } else { none }
 }
 
+// Whether `short` is `name` without any of its leading folders, or its final .txt, or both. It may
+// also be the whole name.
+pub fn is_short_for(short: [u8], name: [u8]) -> Bool {
+  if short.is_empty() { return false }
+  ends_with_parts(name, short)
+    or (name.strip_suffix(".txt") is some(bare) and ends_with_parts(bare, short))
+}
+
+fn ends_with_parts(path: [u8], parts: [u8]) -> Bool {
+  path.strip_suffix(parts) is some(folders) and (folders.is_empty() or folders.ends_with("/"))
+}
+
 // Whether a path can only lead down from a folder. A zero byte would cut it short.
 pub spec fn stays_inside(path: [u8]) -> Bool {
   not path.has(0) and every part in path.parts('/') { part != "" and part != "." and part != ".." }
