@@ -99,6 +99,9 @@ pub fn read(file: [u8], model_id: u32) -> List<List<u8>?> {
   records
 }
 
+// How many records the file was written with, including any that are lost.
+pub fn record_count(file: [u8]) -> Int? { find_header(file)?.count }
+
 fn book_id(records: [List<u8>], model_id: u32) -> u32 {
   var id = model_id
   for record in records { id = crc.crc32(id, record) }

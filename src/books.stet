@@ -13,7 +13,11 @@ import ./packing
 pub data Entry { name: List<u8>, body: List<u8> }
 
 // The sound entries, sorted by name. A book can be damaged without having lost any.
-pub type Book { pub readonly entries: List<Entry>, pub readonly is_damaged: Bool }
+pub type Book {
+  pub readonly entries: List<Entry>,
+  pub readonly is_damaged: Bool,
+  has_lost_any: Bool,
+}
 
 pub data BadName { name: List<u8>, fault: Fault }
 pub data Empty {}
@@ -55,7 +59,7 @@ pub fn read(file: [u8], model_id: u32) -> Book {
 
   // The same entries always make the same book, so this notices damage to any part of the file.
   is_damaged = entries.is_empty() or lay_out(entries, model_id) != file
-  Book { entries, is_damaged }
+  Book { entries, is_damaged, has_lost_any: book_file.record_count(file) != entries.size }
 }
 
 pub fn Book.find(self, name: [u8]) -> read Entry? {
@@ -68,6 +72,15 @@ pub fn Book.find(self, name: [u8]) -> read Entry? {
 
   entry = try @entries.get(@entries.partition_point(other => other.name < name))
   if entry.name == name { entry } else { none }
+}
+
+// The entries that a reader may mean by a full or a short name, in the book's order.
+pub fn Book.look_up(self, name: [u8]) -> List<Entry> {
+  if @find(name) is some(entry) { return [entry] }
+
+  // The name may be a lost poem's, full or short, and then any other poem would be the wrong one.
+  if @has_lost_any { return [] }
+  @entries.filter(entry => names.is_short_for(name, entry.name))
 }
 
 // Gives `handle` the name and the bytes of each sound poem, and returns whether the whole book is
