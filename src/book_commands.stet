@@ -108,13 +108,26 @@ fn list_poems(file: cli.File, options: ListOptions) {
 
 fn read_poem(file: cli.File, name: Str, saved: SavedModel) -> List<u8> {
   book = read_book(file, saved)
-  entry = book.find(system.raw_name_bytes(name)) else {
+  found = book.look_up(system.raw_name_bytes(name))
+  if found.size > 1 {
+    fail Ambiguous { name, full_names: found.map(entry => entry.name) }
+  }
+
+  entry = found.first() else {
     // The name may be one that was lost.
     if book.is_damaged { fail damaged(file) }
     fail BadRequest { message: "{file.text()} has no poem named \"{name}\"" }
   }
 
   packing.unpack_body(saved.model, entry.body) catch _ { fail damaged(file) }
+}
+
+fn report_ambiguous(ambiguous: Ambiguous) -> u8 {
+  Log.line("verse: ambiguous name: \"{system.unquoted_line(ambiguous.name)}\" fits these poems:")
+
+  // The names are given exactly as `list` gives them. A log line would cut them short.
+  _ = Stderr.write(ambiguous.full_names.flat_map(name => name + ['\n']))
+  2
 }
 
 const tree_options = system.TreeOptions {

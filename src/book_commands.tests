@@ -120,7 +120,7 @@ test "read gives one poem, to a new file or to standard output" with scenarios {
       == refusal(2, `"back": it already exists`)
     expect read_file("back") == ilim
 
-    for name in ["yunus", "ilim.txt", "irmak.txt", "./mani.txt", ".taslak"] {
+    for name in ["yunus", "lim.txt", "irmak.txt", "./mani.txt", ".taslak"] {
       expect run_command("read a.book {name} -m m.model")
         == refusal(2, "a.book has no poem named \"{name}\"")
     }
@@ -173,6 +173,125 @@ test "a forged poem that doesn't unpack is damage" with scenarios {
     expect run_command("read bad.book a -m m.model") == damage_report()
     expect run_command("read bad.book z -m m.model") == CommandResult { stdout: "gül" }
     expect run_command("list bad.book -m m.model") == damage_report("4\tz\n")
+  })
+}
+
+const anthology: [(Str, [u8])] = [
+  ("empty.txt", ""),
+  ("siirler/halk/yunus/ilim.txt", "İlim ilim bilmektir\r\nİlim kendin bilmektir"),
+  ("siirler/halk/bilim.txt", "Bilim\n"),
+  ("siirler/halk/yunus/gel.txt", "Gel gör beni aşk neyledi\n"),
+  ("siirler/divan/gel.txt", "Gel ey gönül\n"),
+  ("siirler/mani.txt", "Şu dağlar olmasaydı\n"),
+  ("siirler/halk/mani.txt", "Çiçeği solmasaydı\n"),
+]
+
+// Runs a test's commands on a machine whose a.book has some titles twice.
+fn with_anthology(scene: fn()) {
+  scenarios.run(main, autostart: false, files: anthology, () => {
+    expect run_command("learn -o m.model empty.txt").exit_code == 0
+    expect run_command("bind -m m.model -o a.book siirler") == CommandResult {}
+    scene()
+  })
+}
+
+fn ambiguity(name: Str, full_names: [Text]) -> CommandResult {
+  refusal(2, "ambiguous name: \"{name}\" fits these poems:\n{full_names.join("\n")}")
+}
+
+test "a short name of just one poem gives that poem" with scenarios {
+  with_anthology(() => {
+    poem = "İlim ilim bilmektir\r\nİlim kendin bilmektir"
+    for at, name in ["ilim", "ilim.txt", "yunus/ilim", "yunus/ilim.txt", "halk/yunus/ilim"] {
+      expect run_command("read a.book {name} -m m.model") == CommandResult { stdout: poem }
+      expect run_command("read a.book {name} -m m.model -o {at}") == CommandResult {}
+      expect read_file("{at}") == poem
+    }
+
+    expect run_command("read a.book yunus/gel.txt -m m.model")
+      == CommandResult { stdout: "Gel gör beni aşk neyledi\n" }
+    for name in ["lim", "yunus", "halk/ilim", "/ilim", "İlim", ""] {
+      expect run_command("read a.book '{name}' -m m.model")
+        == refusal(2, "a.book has no poem named \"{name}\"")
+    }
+  })
+}
+
+test "a full name gives its own poem, whatever else it fits" with scenarios {
+  with_anthology(() => {
+    expect run_command("read a.book mani.txt -m m.model")
+      == CommandResult { stdout: "Şu dağlar olmasaydı\n" }
+  })
+}
+
+test "a short name of several poems gives their full names, and no poem" with scenarios {
+  with_anthology(() => {
+    expect run_command("read a.book mani -m m.model {each("", "-o back")}")
+      == ambiguity("mani", ["halk/mani.txt", "mani.txt"])
+    expect read_file("back") is none
+  })
+}
+
+test "each ambiguous name is given exactly, however long or odd" with scenarios {
+  with_anthology(() => {
+    full_names: List<Text> = [
+      "a, \"b\"\\/gel",
+      "uzun/".repeat(250) + "gel",
+      "\u{200f}\u{10fefd}/gel",
+    ]
+    for name in full_names { write_file("odd/{system.decode_file_name(name)}", "") }
+    expect run_command("bind -m m.model -o b.book odd") == CommandResult {}
+    expect run_command("read b.book gel -m m.model") == ambiguity("gel", full_names)
+  })
+}
+
+test "a poem is dropped only by its full name" with scenarios {
+  with_anthology(() => {
+    check_not_bound(
+      "--from a.book --drop ilim.txt",
+      2,
+      `--drop: a.book has no poem named "ilim.txt"`,
+    )
+  })
+}
+
+test "a lost poem's name never gives another poem" with scenarios {
+  with_anthology(() => {
+    // The last name in the book is mani.txt, which is also short for halk/mani.txt.
+    var file = bytes_of("a.book")
+    file[file.find_last_bytes("mani.txt") else panic("the book has it")] ^= 1
+    write_file("bad.book", file)
+    for name in ["mani.txt", "mani", "gel", "ilim"] {
+      expect run_command("read bad.book {name} -m m.model") == damage_report()
+    }
+
+    expect run_command("read bad.book halk/mani.txt -m m.model")
+      == CommandResult { stdout: "Çiçeği solmasaydı\n" }
+  })
+}
+
+test "short names work in a damaged book that has lost no poem" with scenarios {
+  with_anthology(() => {
+    damage("SLB1")
+    expect run_command("read bad.book bilim -m m.model") == CommandResult { stdout: "Bilim\n" }
+    expect run_command("read bad.book gel -m m.model")
+      == ambiguity("gel", ["divan/gel.txt", "halk/yunus/gel.txt"])
+    expect run_command("read bad.book lim -m m.model") == damage_report()
+  })
+}
+
+test "a forged poem that doesn't unpack keeps its full and short names" with scenarios {
+  with_anthology(() => {
+    saved = model_file.read(bytes_of("m.model"))
+    entries = [
+      Entry { name: "a/b.txt".bytes, body: packing.pack_body(saved, "gül") },
+      Entry { name: "b.txt".bytes, body: List.filled(40, u8(0xfe)) },
+      Entry { name: "c.txt".bytes, body: List.filled(40, u8(0xfe)) },
+    ]
+
+    write_file("bad.book", books.write(entries, saved.id))
+    expect run_command("read bad.book {each("b.txt", "c")} -m m.model") == damage_report()
+    expect run_command("read bad.book b -m m.model") == ambiguity("b", ["a/b.txt", "b.txt"])
   })
 }
 

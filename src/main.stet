@@ -39,7 +39,7 @@ type Command =
   | pieces(Options)                            // list a model's stems and suffixes
   | bind(poems: List<cli.File>, BindOptions)   // make a book from files and folders of poems
   | list(book: cli.File, ListOptions)          // list a book's poems, with their sizes
-  | read(book: cli.File, name: Text, Options)  // get one poem from a book
+  | read(book: cli.File, name: Text, Options)  // get one poem, by its full or short name
   | unbind(book: cli.File, UnbindOptions)      // write a book's poems to a new folder
 
 type Poems = List<cli.File> where it.size > 0
@@ -64,12 +64,16 @@ data BadInput { message: Text }
 // The command line asks for something that can't be done.
 data BadRequest { message: Text }
 
+// A short name fits several poems.
+data Ambiguous { name: Text, full_names: List<List<u8>> }
+
 fn main() -> u8 {
   command = cli.read<Command>("verse") catch e { return cli.report(e) }
   run(command) catch failure {
     return match failure {
       BadInput(bad) => io.report(1, "verse: {system.unquoted_line(bad.message)}")
       BadRequest(bad) => io.report(2, "verse: {system.unquoted_line(bad.message)}")
+      Ambiguous(ambiguous) => report_ambiguous(ambiguous)
       io.Error(e) => io.report(2, "verse: {e}")
       error.Error(e) => io.report(2, "verse: {e}")
     }
