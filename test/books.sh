@@ -55,6 +55,14 @@ END {
 test "$("$PROGRAM" list many.book -m model | wc -l)" -eq 50000
 "$PROGRAM" read many.book 49/şiir-49999.txt -m model | cmp - many/49/şiir-49999.txt
 refused 2 'no poem' read many.book 49/şiir-0.txt
+"$PROGRAM" read many.book şiir-49999 -m model | cmp - many/49/şiir-49999.txt
+
+# However many poems a short name fits, each is named, in list's order.
+mkdir -p $(seq -f alike/%g 1000)
+for folder in alike/*; do : > "$folder/gel.txt"; done
+"$PROGRAM" bind -m model -o alike.book alike
+refused 2 ambiguous read alike.book gel
+test "$(tail -n +2 err)" = "$("$PROGRAM" list alike.book -m model | cut -f 2)"
 
 old=$(dirname "$0")/../golden/v1/folk.model
 "$PROGRAM" bind -m "$old" -o moved.book --from many.book --from-model model
