@@ -55,6 +55,10 @@ pub fn read(file: [u8], model_id: u32) -> Book {
 
   claim if sound_entries(file, model_id) returns found { succeeds and result.entries == found }
 
+  claim if succeeds {
+    result.has_lost_any == (book_file.record_count(file) != result.entries.size)
+  }
+
   entries = sound_entries(file, model_id)
 
   // The same entries always make the same book, so this notices damage to any part of the file.
@@ -76,6 +80,11 @@ pub fn Book.find(self, name: [u8]) -> read Entry? {
 
 // The entries that a reader may mean by a full or a short name, in the book's order.
 pub fn Book.look_up(self, name: [u8]) -> List<Entry> {
+  claim if @find(name) is some(entry) { result == [entry] }
+  claim if @find(name) is none and not @has_lost_any {
+    result == @entries.filter(entry => names.fits(name, entry.name))
+  }
+
   if @find(name) is some(entry) { return [entry] }
 
   // The name may be a lost poem's, full or short, and then any other poem would be the wrong one.

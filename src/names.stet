@@ -55,6 +55,8 @@ pub fn clash(sorted: [List<u8>], at: Int) -> Fault? {
 // Whether `short` is `name` without any of its leading folders, or its final .txt, or both. It may
 // also be the whole name.
 pub fn is_short_for(short: [u8], name: [u8]) -> Bool {
+  claim result == fits(short, name)
+
   if short.is_empty() { return false }
   ends_with_parts(name, short)
     or (name.strip_suffix(".txt") is some(bare) and ends_with_parts(bare, short))
@@ -67,6 +69,15 @@ fn ends_with_parts(path: [u8], parts: [u8]) -> Bool {
 // Whether a path can only lead down from a folder. A zero byte would cut it short.
 pub spec fn stays_inside(path: [u8]) -> Bool {
   not path.has(0) and every part in path.parts('/') { part != "" and part != "." and part != ".." }
+}
+
+// Whether `short` is what's left of `name` from the start of one of its parts, with or without a
+// final .txt.
+pub spec fn fits(short: [u8], name: [u8]) -> Bool {
+  short.size > 0 and any start in 0..name.size {
+    (start == 0 or name[start - 1] == '/')
+      and (name[start..] == short or name[start..] == short + ".txt".bytes)
+  }
 }
 
 pub spec fn clashes(name: [u8], other: [u8]) -> Bool {

@@ -34,6 +34,40 @@ pub proof fn a_changed_byte_loses_one_entry(
   }
 }
 
+pub proof fn a_name_finds_its_entries(entries: List<Entry>, model_id: u32, file: [u8], name: [u8]) {
+  require write(entries, model_id) == file
+
+  claim if read(file, model_id) returns book {
+    every entry in entries { book.look_up(entry.name) == [entry] }
+  }
+
+  claim if read(file, model_id) returns book and entries.all(entry => entry.name != name) {
+    book.look_up(name) == by_name(entries).filter(entry => names.fits(name, entry.name))
+  }
+
+  all_but_one_are_found(by_name(entries), model_id, file, file, 0)
+}
+
+// A changed byte may leave a name with no answer, but never with another.
+pub proof fn a_changed_byte_misleads_no_name(
+  entries: List<Entry>,
+  model_id: u32,
+  file: [u8],
+  changed: [u8],
+  at: Int,
+  name: [u8],
+) {
+  require write(entries, model_id) == file
+  require book_file.differs_only_at(file, changed, at)
+
+  claim if read(file, model_id) returns sound and read(changed, model_id) returns book {
+    book.look_up(name).is_empty() or book.look_up(name) == sound.look_up(name)
+  }
+
+  all_but_one_are_found(by_name(entries), model_id, file, file, 0)
+  all_but_one_are_found(by_name(entries), model_id, file, changed, at)
+}
+
 pub proof fn order_makes_no_difference(a: List<Entry>, b: List<Entry>, model_id: u32) {
   require is_permutation(a, b)
 
@@ -111,10 +145,13 @@ proof fn all_but_one_are_found(
 
   claim lacks_at_most_one(sound_entries(changed, model_id), entries)
   claim are_apart(sound_entries(changed, model_id))
+  claim book_file.record_count(changed) == entries.size
   claim if changed == file { sound_entries(changed, model_id) == entries }
 
   prove every records: List<List<u8>> {
-    if has_records(file, records, entries, model_id) { book_file.has_header(changed, model_id) }
+    if has_records(file, records, entries, model_id) {
+      book_file.has_header(changed, model_id) and book_file.record_count(changed) == entries.size
+    }
   } by {
     book_file.a_changed_byte_loses_one_record(records, model_id, file, changed, at)
   }

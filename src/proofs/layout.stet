@@ -11,7 +11,7 @@ pub proof fn a_changed_byte_loses_one_record(
 ) {
   require is_laid_out(file, records, model_id), differs_only_at(file, changed, at)
 
-  claim has_header(changed, model_id)
+  claim has_header(changed, model_id) and record_count(changed) == records.size
   claim read(changed, model_id).size == records.size
   claim every index, record in read(changed, model_id) {
     record == records[index] or (record is none and changed != file and is_hit(records, index, at))
