@@ -328,6 +328,20 @@ test "an odd name comes back exactly" with scenarios {
   })
 }
 
+test "a name that's too long for this disk can still be read and dropped" with scenarios {
+  with_book(() => {
+    name = "ş".repeat(200)
+    saved = model_file.read(bytes_of("m.model"))
+    entry = Entry { name: name.bytes, body: packing.pack_body(saved, ilim) }
+    write_file("mac.book", books.write([entry], saved.id))
+    expect run_command("read mac.book {name} -m m.model") == CommandResult { stdout: ilim }
+    expect run_command("unbind mac.book -m m.model -o out").exit_code == 2
+    expect run_command("bind -m m.model -o b.book --from mac.book --drop {name} ek")
+      == CommandResult {}
+    expect run_command("unbind b.book -m m.model -o out") == CommandResult {}
+  })
+}
+
 test "unbind writes nothing if the folder exists" with scenarios {
   with_book(() => {
     target = each("yeni", "empty.txt")
