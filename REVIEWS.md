@@ -39,3 +39,47 @@ it isn't counted as a bug. Each was seen, and could hurt a user. The likeliest c
 6. **Two models with the same checksum give a wrong poem.** Learning 44,000 tiny models turned up
    such a pair, much as README.md's odds predict. A poem packed with one unpacked with the other to
    different words, with exit code 0. Rule 6 of NOTES.md doesn't mention this exception.
+
+## 2027-01-08, at 3a7d43f: one bug
+
+**Bug: given two older books, `bind` leaves out every poem of the first, without a word.**
+
+    verse learn -o m poems/samples/*.txt
+    verse bind -m m -o a.book poems/samples                 # 11 poems
+    verse bind -m m -o b.book poems/mani.txt                # 1 poem
+    verse bind -m m -o all.book --from a.book --from b.book
+    verse list all.book -m m
+
+- *The right answer:* a refusal with exit code 2 and no book, or else a book of all 12 poems.
+  README.md says that `--from` takes an older book's poems except those that are dropped, and that a
+  wrong command line exits with 2. The ticket for books shows just one `--from`, so a refusal would
+  do. But this is the natural way to try joining two books, and README.md doesn't rule it out.
+- *What it did:* `bind` printed nothing and exited with 0, and `all.book` has only `mani.txt`.
+  Someone who then deletes the older books loses 11 poems. It also exits with 0 if the first book is
+  damaged, or doesn't exist.
+
+**Tried,** on the built program, where the last review didn't look:
+- Command lines: repeated options, README.md's examples, 50,000 file arguments, paths through `..`
+  and links, odd or long output names, and a model or a book from a pipe.
+- Closed, slow and non-blocking streams, a terminal, three stop signals during work, odd umasks, and
+  low limits on open files and file size.
+- Names that between them have every allowed Unicode character, and folders 2,000 deep. All came
+  back.
+- 2,288 books with wider damage: two editions spliced, stretches lost, doubled or moved, and either
+  end wiped. Also 500 reads of a book as it was being replaced. None gave a wrong poem.
+- Learning from words built of known stems and suffixes, which it found, and from ties, long runs
+  and repeated samples. The slowest was 27 million characters from 50,000 stems, at 77 s and 920 MB.
+- Harmony and capitals in 500,000 random characters, against NOTES.md's rules written out in Python.
+
+**For the owner to decide.** Each was seen, and isn't counted as a bug. The likeliest come first.
+1. **A book among POEMS is bound as one poem.** `bind --from a.book b.book`, which is what
+   `--from *.book` becomes, exits with 0. The new book has a "poem" named `b.book`, and none of its
+   titles. Its bytes are kept, so nothing is lost.
+2. **Other repeated options also keep only their last value.** `learn --vowels v1 --vowels v2` has
+   none of v1's classes, and `pack -o r1 -o r2` writes only r2.
+3. **Some marks that get typed for an apostrophe end the word.** `Van'da` and `Van’da` end in `dA`,
+   but with ‘, ´ or a backtick, `da` is a word of its own. The poem still comes back exactly.
+4. **A file of vowel classes with old Mac line ends can be read as empty.** With a lone CR for each
+   line break in turkish.vowels, `learn` exits with 0, and its model has no harmony. CR LF works.
+5. **NOTES.md's exception for `.partial-tree-` can leave a folder that lacks a poem.** When writing
+   a poem of such a name failed, `unbind` said so and exited with 2, but left FOLDER without it.
