@@ -434,6 +434,14 @@ test "bind says which option is at fault, and writes nothing" with scenarios {
   })
 }
 
+test "bind takes only one older book" with scenarios {
+  with_book(() => {
+    expect run_command("bind -m m.model -o one.book yeni") == CommandResult {}
+    first = each("a.book", "missing.book")
+    check_not_bound("--from {first} --from one.book", 2, "--from was given twice (see --help)")
+  })
+}
+
 test "nothing is bound from a damaged book, even if its lost poem is dropped" with scenarios {
   with_book(() => {
     damage(each("mani.txt", "SLB1"))

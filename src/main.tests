@@ -151,6 +151,43 @@ test "the wrong file is refused, and nothing is written" with scenarios {
   })
 }
 
+// Each command with all of its options but --drop. It's refused before any file is opened.
+const full_commands = [
+  "learn poem --vowels v --out new",
+  "pack poem --model model --out new",
+  "unpack packed --model model --out new",
+  "split poem --model model --out new",
+  "pieces --model model --out new",
+  "bind poem --model model --out new --from book --from-model model",
+  "list book --model model",
+  "read book poem --model model --out new",
+  "unbind book --model model --out new",
+]
+
+test "an option that's given twice is refused, in either spelling" with scenarios {
+  with_model(() => {
+    command = each(full_commands)
+    words = command.words().list()
+    for at, option in words {
+      if not option.starts_with("--") { continue }
+      spellings: [Str] = if option is "--model" | "--out" {
+        [option, option[1..3]]
+      } else {
+        [option]
+      }
+
+      for spelling in spellings {
+        for value in [words[at + 1], "other"] {
+          expect run_command("{command} {spelling} {value}")
+            == refusal(2, "{option} was given twice (see --help)")
+        }
+      }
+    }
+
+    expect read_file_bytes("new") is none and read_file_bytes("other") is none
+  })
+}
+
 test "no command writes over a file" with scenarios {
   with_model(() => {
     model = read_file_bytes("model")
