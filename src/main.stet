@@ -68,7 +68,7 @@ data BadRequest { message: Text }
 data Ambiguous { name: Text, full_names: List<List<u8>> }
 
 fn main() -> u8 {
-  command = cli.read<Command>("verse") catch e { return cli.report(e) }
+  command = cli.read<Command>("verse", reject_repeats: true) catch e { return cli.report(e) }
   run(command) catch failure {
     return match failure {
       BadInput(bad) => io.report(1, "verse: {system.unquoted_line(bad.message)}")
