@@ -58,6 +58,27 @@ test "a hidden file or folder is bound if it's given by itself" with scenarios {
   })
 }
 
+// What bind says of the hidden things that are below `folder`.
+fn passed_over(folder: Str, hidden: [Str]) -> Text {
+  hidden
+    .map(below => "verse: passed over \"{below}\" in {folder}, since it begins with a dot\n")
+    .join("")
+}
+
+test "bind says that it passed over a title that begins with dots" with scenarios {
+  with_book(() => {
+    write_file("gece/a.txt", "a\n")
+    write_file("gece/...ve gece.txt", "Ve gece iner\n")
+    said = CommandResult { stderr: passed_over("gece", ["...ve gece.txt"]) }
+    expect run_command("bind -m m.model -o b.book gece") == said
+    expect run_command("list b.book -m m.model") == CommandResult { stdout: "2\ta.txt\n" }
+
+    expect run_command("bind -m m.model -o c.book gece 'gece/...ve gece.txt'") == said
+    expect run_command("list c.book -m m.model")
+      == CommandResult { stdout: "13\t...ve gece.txt\n2\ta.txt\n" }
+  })
+}
+
 test "bind says which name is at fault, and writes nothing" with scenarios {
   with_book(() => {
     write_file("yunus", "")
