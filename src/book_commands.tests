@@ -79,6 +79,35 @@ test "bind says that it passed over a title that begins with dots" with scenario
   })
 }
 
+// Some of these look like a backup, or like the drafts that the program itself leaves.
+const folder_names = ["a/", "a.b/", ".a/", "...ve/", "_a/", ".partial-tree-of-a/"]
+const file_names = ["x", ".x", "...x.txt", "x~", "-x", "#x#", " x", "x.book", ".x.1.saving~"]
+
+test "each file below a folder is bound, or else bind says just once that it isn't" (
+  picks: List<(List<u8>, u8)>,
+) with scenarios {
+  var paths = Set<Text>()
+  for (folders, file) in picks.first_items(8) {
+    above = folders.first_items(3).map(pick => folder_names[pick % folder_names.size]).join("")
+    paths.add(above + file_names[file % file_names.size])
+  }
+
+  paths.add("poem")
+  scenarios.run(main, autostart: false, files: [("m", saved_file("v2/blank.model"))], () => {
+    for path in paths { write_file("given/{path}", "") }
+    outcome = run_command("bind -m m -o book given")
+    expect outcome.exit_code == 0
+
+    listed = run_command("list book -m m").stdout.lines().map(line => copy line.trim_prefix("0\t"))
+    named = outcome.stderr.lines().filter_map(line => line.split('"').get(1))
+    expect outcome.stderr == passed_over("given", named)
+    for path in paths {
+      times_named = named.count(name => "{path}/".starts_with("{name}/"))
+      expect times_named == if listed.has(path) { 0 } else { 1 }
+    }
+  })
+}
+
 test "bind says which name is at fault, and writes nothing" with scenarios {
   with_book(() => {
     write_file("yunus", "")
