@@ -31,6 +31,7 @@
 15. `read` of a poem's full name never gives another poem, whatever else the name fits.
 16. A short name gives exactly the bytes that its poem's full name gives. One that fits several
     poems gives none.
+17. `bind` never leaves out a poem that it was given, unless it's dropped or `bind` says so.
 
 ## Other rules
 - The same samples and vowel classes, in the same order, give the same model. Another release may
@@ -62,6 +63,9 @@
 - So a poem's name may begin with a dot only if it has no folders. In a book, `.git/config` counts
   as damage. So does a name that no file could have had: one with a part that's empty, `.`, `..` or
   over 255 characters, or one of over 4,096 bytes in all.
+- `bind` says what it passed over once it has read all its poems, even if the book then can't be
+  made. If it can't write those lines, it exits with 2 and writes no book, by rule 17. Control
+  characters and bytes that aren't UTF-8 are escaped in them.
 - A name that only another kind of disk could hold is sound, though `unbind` may refuse its book.
 - Only one `.txt`, in small letters, is left off for a short name. So `a.txt.txt` is `a.txt` for
   short, but not `a`, and a poem named `.txt` has no short name.

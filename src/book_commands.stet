@@ -32,8 +32,15 @@ fn bind(poems: [cli.File], options: BindOptions) {
   }
 
   saved = read_model(options.model)
-  var entries = carry_over(options, saved)
-  for given in poems { entries.append(gather(given, saved)) }
+  var entries = carry_over(options, saved), notices = List<LogLine>()
+  for given in poems { entries.append(gather(given, saved, edit notices)) }
+
+  // These come before the book, so that there's never one that lacks a poem without a word.
+  for notice in notices {
+    if Stderr.write("{notice.unquoted()}\n") is not :done {
+      fail BadRequest { message: "standard error can't be written" }
+    }
+  }
 
   file = books.write(entries, saved.id) catch failure {
     message = match failure {
@@ -71,20 +78,22 @@ fn carry_over(options: BindOptions, saved: SavedModel) -> List<Entry> {
   entries
 }
 
-// Packs a file, or the files below a folder.
-fn gather(given: cli.File, saved: SavedModel) -> List<Entry> {
+// Packs a file, or the files below a folder, and adds a notice for each thing that it passes over.
+fn gather(given: cli.File, saved: SavedModel, edit notices: List<LogLine>) -> List<Entry> {
   if io.stat(given.path())?.kind != :folder {
     return [pack_file(given.path(), names.without_folders(given.setting().path_text()), saved)]
   }
 
   var entries = List<Entry>()
   for found in io.walk(given.path(), enter: below => not names.is_hidden(below)) {
-    if names.is_hidden(found.name) or found.stat.kind == :folder { continue }
-    if found.stat.kind != :file {
-      fail BadRequest { message: "\"{found.name}\" in {given.text()} is a link or a special file" }
+    label = "\"{found.name}\" in {given.text()}"
+    if names.is_hidden(found.name) {
+      notices.push(system.unquoted_line("verse: passed over {label}, since it begins with a dot"))
+    } else if found.stat.kind == :file {
+      entries.push(pack_file(found.path, found.name, saved))
+    } else if found.stat.kind != :folder {
+      fail BadRequest { message: "{label} is a link or a special file" }
     }
-
-    entries.push(pack_file(found.path, found.name, saved))
   }
 
   entries

@@ -31,15 +31,17 @@ fn with_book(scene: fn()) {
   scenarios.run(main, autostart: false, files: collection, () => {
     expect run_command("learn -o m.model empty.txt").exit_code == 0
     expect run_command("learn --vowels v.txt -o n.model empty.txt").exit_code == 0
-    expect run_command("bind -m m.model -o a.book siirler ek/mani.txt") == CommandResult {}
+    expect run_command("bind -m m.model -o a.book siirler ek/mani.txt")
+      == CommandResult { stderr: siirler_notices() }
     scene()
   })
 }
 
 fn bytes_of(path: Str) -> List<u8> { read_file_bytes(path) else panic("the test wrote it") }
 
-fn check_not_bound(arguments: Str, exit_code: u8, message: Str) {
-  expect run_command("bind -m m.model -o b.book {arguments}") == refusal(exit_code, message)
+fn check_not_bound(arguments: Str, exit_code: u8, message: Str, notices: Str = "") {
+  expect run_command("bind -m m.model -o b.book {arguments}")
+    == CommandResult { exit_code, stderr: "{notices}verse: {message}\n" }
   expect read_file_bytes("b.book") is none
 }
 
@@ -65,6 +67,8 @@ fn passed_over(folder: Str, hidden: [Str]) -> Text {
     .join("")
 }
 
+fn siirler_notices() -> Text { passed_over("siirler", [".eski", ".taslak"]) }
+
 test "bind says that it passed over a title that begins with dots" with scenarios {
   with_book(() => {
     write_file("gece/a.txt", "a\n")
@@ -76,6 +80,18 @@ test "bind says that it passed over a title that begins with dots" with scenario
     expect run_command("bind -m m.model -o c.book gece 'gece/...ve gece.txt'") == said
     expect run_command("list c.book -m m.model")
       == CommandResult { stdout: "13\t...ve gece.txt\n2\ta.txt\n" }
+  })
+}
+
+test "what's passed over takes one line, however long or odd its name" with scenarios {
+  with_book(() => {
+    long = "uzun/".repeat(250) + ".a"
+    for name in [".a\nb", system.decode_file_name(['.', 0xfd]), long] {
+      write_file("ek/{name}", "")
+    }
+
+    expect run_command("bind -m m.model -o b.book ek")
+      == CommandResult { stderr: passed_over("ek", [`.a\x0ab`, `.\x{fd}`, long]) }
   })
 }
 
@@ -116,16 +132,21 @@ test "bind says which name is at fault, and writes nothing" with scenarios {
     write_file("loud/\u{1b}c", "")
     write_file("hidden/.a", "")
     check_not_bound("ek yeni/mani.txt", 2, `the name "mani.txt" would be shared by two poems`)
-    check_not_bound("siirler yunus", 2, `the name "yunus" is a folder in another poem's name`)
+    check_not_bound(
+      "siirler yunus",
+      2,
+      `the name "yunus" is a folder in another poem's name`,
+      siirler_notices(),
+    )
+
     check_not_bound("odd", 2, "the name \"a\tb/c\" has a control character")
     check_not_bound("loud", 2, `the name "\x1bc" has a control character`)
     check_not_bound(system.decode_file_name(['a', 0xfd]), 2, `the name "a\x{fd}" isn't UTF-8`)
     check_not_bound("ek lost", 2, `"lost": no such file or folder`)
-    check_not_bound(
-      each("", "hidden"),
-      2,
-      "the book would be empty: neither POEMS nor --from gives it a poem",
-    )
+
+    empty = "the book would be empty: neither POEMS nor --from gives it a poem"
+    check_not_bound("", 2, empty)
+    check_not_bound("hidden", 2, empty, passed_over("hidden", [".a"]))
   })
 }
 
@@ -458,7 +479,8 @@ test "a book that's moved to another model is the one that its files would give"
     other = each("m.model", "n.model", "old.model")
     expect run_command("bind -m {other} -o moved --from a.book --from-model m.model")
       == CommandResult {}
-    expect run_command("bind -m {other} -o fresh ek siirler") == CommandResult {}
+    expect run_command("bind -m {other} -o fresh ek siirler")
+      == CommandResult { stderr: siirler_notices() }
     expect bytes_of("moved") == bytes_of("fresh")
     expect run_command("unbind moved -m {other} -o out") == CommandResult {}
     check_unbound("out")

@@ -20,7 +20,8 @@ mkdir -p few/below
 cp "$poems/mani.txt" few
 ln -s mani.txt few/.link
 ln -s few linked
-"$PROGRAM" bind -m model -o few.book linked
+"$PROGRAM" bind -m model -o few.book linked 2> err
+grep -q 'passed over ".link"' err
 test "$("$PROGRAM" list few.book -m model)" = "$(printf '92\tmani.txt')"
 for make in 'ln -s ../mani.txt' 'ln -s ..' 'ln -s nowhere' mkfifo; do
   $make few/below/odd
@@ -28,6 +29,12 @@ for make in 'ln -s ../mani.txt' 'ln -s ..' 'ln -s nowhere' mkfifo; do
   test ! -e odd.book
   rm few/below/odd
 done
+
+# If bind can't say what it passed over, it writes no book.
+code=0
+"$PROGRAM" bind -m model -o unsaid.book few 2> /dev/full || code=$?
+test "$code" = 2
+test ! -e unsaid.book
 
 mkdir empty
 ln -s nowhere dangling
