@@ -316,6 +316,56 @@ test "each ambiguous name is given exactly, however long or odd" with scenarios 
   })
 }
 
+// Makes a.book, in which two names have combining marks, as a Mac may store them.
+fn with_mac_names(scene: fn()) {
+  files: [(Str, [u8])] = [
+    ("m.model", saved_file("v2/blank.model")),
+    ("siirler/gu\u{308}l.txt", "Gül açtı\n"),
+    ("siirler/halk/gül.txt", "Gül soldu\n"),
+    ("siirler/halk/I\u{307}c\u{327}li c\u{327}ag\u{306}rı.txt", "Çağırayım Mevlâm seni\n"),
+    ("siirler/slb.txt", "SLB1 diye başlayan bir şiir de şiirdir,\nkitap değildir\n"),
+  ]
+
+  scenarios.run(main, autostart: false, files: files, () => {
+    expect run_command("bind -m m.model -o a.book siirler") == CommandResult {}
+    scene()
+  })
+}
+
+test "a name that looks like two poems' gives neither, unless it's exact" with scenarios {
+  with_mac_names(() => {
+    for name in ["gül.txt", "gül", "gu\u{308}l"] {
+      expect run_command("read a.book {name} -m m.model")
+        == ambiguity(name, ["gu\u{308}l.txt", "halk/gül.txt"])
+    }
+
+    expect run_command("read a.book gu\u{308}l.txt -m m.model")
+      == CommandResult { stdout: "Gül açtı\n" }
+  })
+}
+
+test "a letter finds its plain letter and mark, but not its plain letter alone" with scenarios {
+  with_mac_names(() => {
+    expect run_command("read a.book 'İçli çağrı' -m m.model")
+      == CommandResult { stdout: "Çağırayım Mevlâm seni\n" }
+    expect run_command("read a.book halk/gu\u{308}l.txt -m m.model")
+      == CommandResult { stdout: "Gül soldu\n" }
+    expect run_command("read a.book 'Icli cagrı' -m m.model")
+      == refusal(2, `a.book has no poem named "Icli cagrı"`)
+    check_not_bound("--from a.book --drop gül.txt", 2, `--drop: a.book has no poem named "gül.txt"`)
+  })
+}
+
+test "in a damaged book, a full name that's spelled another way is a short name" with scenarios {
+  with_mac_names(() => {
+    command = "read bad.book halk/gu\u{308}l.txt -m m.model"
+    damage("SLB1")
+    expect run_command(command) == CommandResult { stdout: "Gül soldu\n" }
+    damage("slb.txt")
+    expect run_command(command) == damage_report()
+  })
+}
+
 test "a poem is dropped only by its full name" with scenarios {
   with_anthology(() => {
     check_not_bound(
