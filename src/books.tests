@@ -1,3 +1,4 @@
+import unicode
 import ./fixtures { saved_file }
 import ./model_file
 
@@ -91,6 +92,35 @@ test "a full name means its own entry, and a short one means all that it fits" {
   expect book.look_up(each("c", "c.txt", "y/c")) == entries_of(["x/y/c.txt"])
   expect book.look_up("b") == entries_of(["b.txt", "x/b.txt"])
   for missing in ["", "x", "x/c"] { expect book.look_up(missing).is_empty() }
+}
+
+// Names that have the letter whole, as a plain letter and a mark, or without its mark.
+fn names_with(letter: Char) -> List<Text> {
+  apart = unicode.nfd("{letter}")
+  spellings: List<Text> = ["{letter}", apart, apart[..1]]
+  var found = List<Text>()
+  for folder in [""] + spellings.map(spelling => "k{spelling}/") {
+    for title in spellings { found.append(["{folder}{title}", "{folder}{title}.txt"]) }
+  }
+
+  found
+}
+
+test "a name that isn't exact means every entry that it looks short for" (picks: List<u8>) {
+  for letter in "çğöşüâîûÇĞÖŞÜÂÎÛİ".chars {
+    known = names_with(letter)
+    stored = Set.of(picks.map(pick => known[pick % known.size]) + ["mani"]).keys().sorted()
+    book = read(write(entries_of(stored), model_id), model_id)
+    for name in known {
+      meant = if stored.has(name) {
+        [name]
+      } else {
+        stored.filter(other => names.is_short_for(unicode.nfc(name), unicode.nfc(other)))
+      }
+
+      expect book.look_up(name) == entries_of(meant)
+    }
+  }
 }
 
 test "damage never makes a name mean another entry, and costs none if no entry is lost" {
