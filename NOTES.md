@@ -1,10 +1,7 @@
 # Notes
 
 ## Open questions
-- Should a short name work in a book that has lost a poem? Here it doesn't: `read` says `damaged`
-  and exits with 1, even if the name fits one sound poem, or several. The lost poem's name is
-  unknown, and may be NAME itself. If `mani.txt` were lost, `read mani.txt` would otherwise give
-  `halk/mani.txt`, against rules 6, 11 and 15. If the damage lost no poem, short names work.
+None.
 
 ## Rules that always hold
 1. Every poem comes back byte for byte, with its line breaks, its dotted and dotless letters, and
@@ -28,9 +25,9 @@
 13. The same names, poems and model give the same book, however they were gathered. It's no larger
     than its poems as `pack` writes them, plus their names, 16 bytes a poem, and 64 bytes.
 14. Even a forged book never makes `unbind` write outside its folder.
-15. `read` of a poem's full name never gives another poem, whatever else the name fits.
+15. `read` of a poem's exact full name never gives another poem, whatever else the name fits.
 16. A short name gives exactly the bytes that its poem's full name gives. One that fits several
-    poems gives none.
+    poems gives none. A full name with its Turkish letters spelled another way is a short name.
 17. `bind` never leaves out a poem that it was given, unless it's dropped or `bind` says so.
 
 ## Other rules
@@ -69,6 +66,7 @@
 - A name that only another kind of disk could hold is sound, though `unbind` may refuse its book.
 - Only one `.txt`, in small letters, is left off for a short name. So `a.txt.txt` is `a.txt` for
   short, but not `a`, and a poem named `.txt` has no short name.
+- Two names that differ only in how a letter is spelled are two poems, and a book may have both.
 - The control characters are U+0000 to U+001F, and U+007F to U+009F.
 - If a forged book has two poems of one name, both count as damaged. Of `a` and `a/b`, `a` does.
 - A book counts as damaged if it has anything added, or its poems are out of order.

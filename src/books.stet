@@ -78,18 +78,21 @@ pub fn Book.find(self, name: [u8]) -> read Entry? {
   if entry.name == name { entry } else { none }
 }
 
-// The entries that a reader may mean by a full or a short name, in the book's order.
+// The entries that a reader may mean by a full or a short name, in the book's order. A full name
+// that's spelled another way counts as a short one.
 pub fn Book.look_up(self, name: [u8]) -> List<Entry> {
   claim if @find(name) is some(entry) { result == [entry] }
   claim if @find(name) is none and not @has_lost_any {
-    result == @entries.filter(entry => names.fits(name, entry.name))
+    result
+      == @entries.filter(entry => names.fits(names.decomposed(name), names.decomposed(entry.name)))
   }
 
   if @find(name) is some(entry) { return [entry] }
 
   // The name may be a lost poem's, full or short, and then any other poem would be the wrong one.
   if @has_lost_any { return [] }
-  @entries.filter(entry => names.is_short_for(name, entry.name))
+  short = names.decomposed(name)
+  @entries.filter(entry => names.is_short_for(short, names.decomposed(entry.name)))
 }
 
 // Gives `handle` the name and the bytes of each sound poem, and returns whether the whole book is

@@ -66,6 +66,43 @@ fn ends_with_parts(path: [u8], parts: [u8]) -> Bool {
   path.strip_suffix(parts) is some(folders) and (folders.is_empty() or folders.ends_with("/"))
 }
 
+// Spells each Turkish letter that has a mark as its plain letter and a combining mark, as a Mac may
+// store it. So a name's spellings all give the same bytes.
+pub fn decomposed(name: [u8]) -> List<u8> {
+  text = name.utf8() else return copy name
+  var spelled = ""
+  for letter in text.chars {
+    if letter_and_mark(letter) is some(pair) {
+      spelled.add(pair)
+    } else {
+      spelled.push_char(letter)
+    }
+  }
+
+  spelled.into_bytes()
+}
+
+table letter_and_mark(letter: Char) -> Str? {
+  'ç'  => "c\u{327}"
+  'Ç'  => "C\u{327}"
+  'ş'  => "s\u{327}"
+  'Ş'  => "S\u{327}"
+  'ğ'  => "g\u{306}"
+  'Ğ'  => "G\u{306}"
+  'ö'  => "o\u{308}"
+  'Ö'  => "O\u{308}"
+  'ü'  => "u\u{308}"
+  'Ü'  => "U\u{308}"
+  'â'  => "a\u{302}"
+  'Â'  => "A\u{302}"
+  'î'  => "i\u{302}"
+  'Î'  => "I\u{302}"
+  'û'  => "u\u{302}"
+  'Û'  => "U\u{302}"
+  'İ'  => "I\u{307}"
+  else => none
+}
+
 // Whether a path can only lead down from a folder. A zero byte would cut it short.
 pub spec fn stays_inside(path: [u8]) -> Bool {
   not path.has(0) and every part in path.parts('/') { part != "" and part != "." and part != ".." }

@@ -1,3 +1,5 @@
+import unicode
+
 test "a name may be any path that bind could find" {
   expect fault(each("a", "yunus/ilim.txt", "boş şiir", ".taslak", "...", "a..b/c.", "-", `..\a`))
     is none
@@ -75,6 +77,16 @@ test "of all the stretches of a name, just its short names fit it" (picks: List<
       expect is_short_for(name[start..end], name) == ways.has(name[start..end])
     }
   }
+}
+
+test "just the Turkish letters with marks are taken apart, as Unicode does it" {
+  for code in 0..=0x10ffff {
+    letter = "{Char.of(u32(code)) else continue}"
+    expected = if "çğöşüâîûÇĞÖŞÜÂÎÛİ".contains(letter) { unicode.nfd(letter) } else { letter }
+    expect decomposed(letter) == expected.bytes
+  }
+
+  expect decomposed(['a', 0xc3]) == ['a', 0xc3]
 }
 
 expect without_folders("ek/yeni/mani.txt") == "mani.txt" and without_folders("mani") == "mani"

@@ -63,6 +63,7 @@ test "$("$PROGRAM" list many.book -m model | wc -l)" -eq 50000
 "$PROGRAM" read many.book 49/şiir-49999.txt -m model | cmp - many/49/şiir-49999.txt
 refused 2 'no poem' read many.book 49/şiir-0.txt
 "$PROGRAM" read many.book şiir-49999 -m model | cmp - many/49/şiir-49999.txt
+"$PROGRAM" read many.book "$(printf 's\314\247iir-49999')" -m model | cmp - many/49/şiir-49999.txt
 
 # However many poems a short name fits, each is named, in list's order.
 mkdir -p $(seq -f alike/%g 1000)
