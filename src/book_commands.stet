@@ -80,6 +80,9 @@ fn carry_over(options: BindOptions, saved: SavedModel) -> List<Entry> {
 
 // Packs a file, or the files below a folder, and adds a notice for each thing that it passes over.
 fn gather(given: cli.File, saved: SavedModel, edit notices: List<LogLine>) -> List<Entry> {
+  // A book is never bound as if it were one poem.
+  claim before packing.pack_body(_, poem) { not book_file.begins_with_header(poem) }
+
   if io.stat(given.path())?.kind != :folder {
     return [pack_file(given.path(), names.without_folders(given.setting().path_text()), saved)]
   }

@@ -102,6 +102,11 @@ pub fn read(file: [u8], model_id: u32) -> List<List<u8>?> {
 // How many records the file was written with, including any that are lost.
 pub fn record_count(file: [u8]) -> Int? { find_header(file)?.count }
 
+// Tells a book, of any model, from a poem. A text may begin with "SLB1", but lacks the checksum.
+pub fn begins_with_header(file: [u8]) -> Bool {
+  file.size >= header_size and read_header(file[..header_size]) is not none
+}
+
 fn book_id(records: [List<u8>], model_id: u32) -> u32 {
   var id = model_id
   for record in records { id = crc.crc32(id, record) }

@@ -29,6 +29,8 @@ pub fn write(take entries: List<Entry>, model_id: u32) -> List<u8> {
       and result == lay_out(by_name(old entries), model_id)
   }
 
+  claim if succeeds { book_file.begins_with_header(result) }
+
   // A body is 4 bytes smaller than the poem that `pack` writes.
   claim if succeeds {
     result.size <= 64 + (old entries).sum(entry => (entry.body.size + 4) + entry.name.size + 16)

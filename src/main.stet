@@ -6,6 +6,7 @@ import error
 import file_trees
 import io
 import system
+import ./book_file
 import ./books { Book, Entry }
 import ./display
 import ./estimate { Cost, units_per_bit }
@@ -29,6 +30,9 @@ claim never uses files except [
 claim before file_trees.save_tree_with(_, options, _) {
   not options.replace_target and not options.allow_empty_target
 }
+
+// Nothing is ever learned from a book's packed bytes.
+claim before Samples.add(_, poem) { not book_file.begins_with_header(poem) }
 
 // Packs Turkish poems, using stems and suffixes that it learns from samples.
 type Command =
