@@ -84,7 +84,8 @@ fn gather(given: cli.File, saved: SavedModel, edit notices: List<LogLine>) -> Li
   claim before packing.pack_body(_, poem) { not book_file.begins_with_header(poem) }
 
   if io.stat(given.path())?.kind != :folder {
-    return [pack_file(given.path(), names.without_folders(given.setting().path_text()), saved)]
+    poem = read_unless_book(given.path(), given.text())
+    return [pack_entry(names.without_folders(given.setting().path_text()), poem, saved)]
   }
 
   var entries = List<Entry>()
@@ -93,7 +94,7 @@ fn gather(given: cli.File, saved: SavedModel, edit notices: List<LogLine>) -> Li
     if names.is_hidden(found.name) {
       notices.push(system.unquoted_line("verse: passed over {label}, since it begins with a dot"))
     } else if found.stat.kind == :file {
-      entries.push(pack_file(found.path, found.name, saved))
+      entries.push(pack_entry(found.name, read_unless_book(found.path, label), saved))
     } else if found.stat.kind != :folder {
       fail BadRequest { message: "{label} is a link or a special file" }
     }
@@ -102,8 +103,7 @@ fn gather(given: cli.File, saved: SavedModel, edit notices: List<LogLine>) -> Li
   entries
 }
 
-fn pack_file(path: Path, name: Str, saved: SavedModel) -> Entry {
-  poem = io.reader(path).read_all()
+fn pack_entry(name: Str, poem: [u8], saved: SavedModel) -> Entry {
   Entry { name: system.raw_name_bytes(name), body: packing.pack_body(saved, poem) }
 }
 

@@ -109,7 +109,7 @@ fn learn(poems: [cli.File], options: LearnOptions) {
   claim before io.save_new(_, file) { model_file.read(file) returned _ }
 
   var samples = Samples(read_vowel_classes(options.vowels))
-  for poem in poems { samples.add(io.reader(poem.path()).read_all()) }
+  for poem in poems { samples.add(read_unless_book(poem.path(), poem.text())) }
   learned = samples.learn() catch _ {
     fail BadInput { message: "the samples have more words than a model can count" }
   }
@@ -152,6 +152,16 @@ fn read_vowel_classes(named: cli.File?) -> Harmony {
 fn read_model(file: cli.File) -> SavedModel {
   bytes = io.reader(file.path()).read_all()
   model_file.read(bytes) catch e { fail BadInput { message: "{file.text()} {e.message}" } }
+}
+
+// Reads one of POEMS. `label` is what a message calls it.
+fn read_unless_book(path: Path, label: Str) -> List<u8> {
+  bytes = io.reader(path).read_all()
+  if book_file.begins_with_header(bytes) {
+    fail BadRequest { message: "{label} is a book, and not a poem" }
+  }
+
+  bytes
 }
 
 fn read_input(file: cli.FileOrDash?) -> List<u8> { io.reader_or_stdin(file?.path()).read_all() }
