@@ -26,3 +26,13 @@ for command in pack unpack split pieces; do
   test ! -s out
   grep -q 'too large' err
 done
+
+# A piped model leaves nothing for the poem. That's refused before any of it is read.
+cat model | {
+  code=0
+  "$PROGRAM" pack -m /dev/stdin > out 2> err || code=$?
+  test "$code" = 2
+  cmp - model
+}
+test ! -s out
+grep -q /dev/stdin err
