@@ -87,6 +87,7 @@ fn main() -> u8 {
 }
 
 fn run(command: Command) {
+  check_stdin(command)
   match command {
     :learn(poems, options) => learn(poems, options)
     :pack(poem, options) =>
@@ -103,6 +104,27 @@ fn run(command: Command) {
     :unbind(book, options) => unbind(book, options)
   }
 }
+
+// A poem on standard input would be empty if another file had been read from there first.
+fn check_stdin(command: Command) {
+  match command {
+    :pack(poem, options) | :unpack(poem, options) | :split(poem, options) => {
+      if poem?.file() is some(file) and not is_stdin(file) { return }
+      refuse_stdin("--model", options.model)
+    }
+    :learn(_, _) | :pieces(_) | :bind(_, _) | :list(_, _) | :read(_, _, _) | :unbind(_, _) => {}
+  }
+}
+
+fn refuse_stdin(option: Str, file: cli.File) {
+  if is_stdin(file) {
+    fail BadRequest {
+      message: "{option} {file.text()} and a poem can't both come from standard input",
+    }
+  }
+}
+
+fn is_stdin(file: cli.File) -> Bool { file.text() is "/dev/stdin" | "/dev/fd/0" }
 
 fn learn(poems: [cli.File], options: LearnOptions) {
   // No model is written that would then be refused.
