@@ -38,3 +38,18 @@ done
 
 "$PROGRAM" pieces -m model > expected
 cat model | "$PROGRAM" pieces -m /dev/stdin | cmp - expected
+
+# bind and learn may be given standard input as a poem too.
+"$PROGRAM" bind -m model -o book poem
+cat model | "$PROGRAM" bind -m /dev/stdin -o piped.book poem
+cmp book piped.book
+echo 'A: a after a' > vowels
+for stdin in /dev/stdin /dev/fd/0; do
+  refused --model model bind -m "$stdin" poem /dev/stdin
+  refused --from book bind -m model --from "$stdin" /dev/stdin
+  refused --from-model model bind -m model --from book --from-model /dev/stdin "$stdin"
+  refused --vowels vowels learn --vowels /dev/stdin poem "$stdin"
+done
+
+"$PROGRAM" learn --vowels vowels -o plain.model poem > expected
+cat poem | "$PROGRAM" learn --vowels vowels -o piped.model /dev/stdin | cmp - expected
