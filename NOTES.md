@@ -1,7 +1,9 @@
 # Notes
 
 ## Open questions
-None.
+- Should `bind` and `learn` refuse to take both a poem and an option's file from standard input? The
+  ticket names only `pack`, `unpack` and `split`. Here they do, in the same way, since that poem
+  would be empty.
 
 ## Rules that always hold
 1. Every poem comes back byte for byte, with its line breaks, its dotted and dotless letters, and

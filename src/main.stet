@@ -112,12 +112,18 @@ fn check_stdin(command: Command) {
       if poem?.file() is some(file) and not is_stdin(file) { return }
       refuse_stdin("--model", options.model)
     }
-    :learn(_, _) | :pieces(_) | :bind(_, _) | :list(_, _) | :read(_, _, _) | :unbind(_, _) => {}
+    :learn(poems, options) => if poems.any(is_stdin) { refuse_stdin("--vowels", options.vowels) }
+    :bind(poems, options) => if poems.any(is_stdin) {
+      refuse_stdin("--model", options.model)
+      refuse_stdin("--from", options.from)
+      refuse_stdin("--from-model", options.from_model)
+    }
+    :pieces(_) | :list(_, _) | :read(_, _, _) | :unbind(_, _) => {}
   }
 }
 
-fn refuse_stdin(option: Str, file: cli.File) {
-  if is_stdin(file) {
+fn refuse_stdin(option: Str, named: cli.File?) {
+  if named is some(file) and is_stdin(file) {
     fail BadRequest {
       message: "{option} {file.text()} and a poem can't both come from standard input",
     }
