@@ -55,6 +55,7 @@
 - A damaged poem and the wrong model get the same message, since one checksum covers both.
 - A command that's killed or interrupted as it writes may leave a hidden file, `.NAME.….saving~`,
   beside its output. The next command that writes NAME removes it.
+- A repeated option is reported by its long name, however it was spelled.
 - `learn` saves the model before it prints its summary. If it can't print, it exits with 2, and the
   model is there and whole.
 - A file that's named among POEMS is bound even if it's a link or begins with a dot. Below a folder,
