@@ -32,14 +32,12 @@ fn bind(poems: [cli.File], options: BindOptions) {
   }
 
   saved = read_model(options.model)
-  var entries = carry_over(options, saved), notices = List<LogLine>()
+  var entries = carry_over(options, saved), notices = ""
   for given in poems { entries.append(gather(given, saved, edit notices)) }
 
-  // These come before the book, so that there's never one that lacks a poem without a word.
-  for notice in notices {
-    if Stderr.write("{notice.unquoted()}\n") is not :done {
-      fail BadRequest { message: "standard error can't be written" }
-    }
+  // These come before the book, so that no book ever lacks a poem without a word.
+  if not notices.is_empty() and Stderr.write(notices) is not :done {
+    fail BadRequest { message: "standard error can't be written" }
   }
 
   file = books.write(entries, saved.id) catch failure {
@@ -78,8 +76,8 @@ fn carry_over(options: BindOptions, saved: SavedModel) -> List<Entry> {
   entries
 }
 
-// Packs a file, or the files below a folder, and adds a notice for each thing that it passes over.
-fn gather(given: cli.File, saved: SavedModel, edit notices: List<LogLine>) -> List<Entry> {
+// Packs a file, or the files below a folder, and adds a line for each thing that it passes over.
+fn gather(given: cli.File, saved: SavedModel, edit notices: Text) -> List<Entry> {
   // A book is never bound as if it were one poem.
   claim before packing.pack_body(_, poem) { not book_file.begins_with_header(poem) }
 
@@ -92,7 +90,8 @@ fn gather(given: cli.File, saved: SavedModel, edit notices: List<LogLine>) -> Li
   for found in io.walk(given.path(), enter: below => not names.is_hidden(below)) {
     label = "\"{found.name}\" in {given.text()}"
     if names.is_hidden(found.name) {
-      notices.push(system.unquoted_line("verse: passed over {label}, since it begins with a dot"))
+      escaped = system.unquoted_line(label).unquoted()
+      notices.add("verse: passed over {escaped}, since it begins with a dot\n")
     } else if found.stat.kind == :file {
       entries.push(pack_entry(found.name, read_unless_book(found.path, label), saved))
     } else if found.stat.kind != :folder {
