@@ -45,6 +45,37 @@ test "a packed poem comes back, to a file or to standard output" with scenarios 
   })
 }
 
+test "a newcomer's first session goes from samples to a packed poem and back" with scenarios {
+  verses = "IŞIK yıldızlarda,\r\nİnce saatler İZMİR'de"
+  files: [(Str, [u8])] = [
+    ("ornek.txt", "Kelebek kelebekler, yıldız yıldızlar\nMenekşe menekşeler, ırmak ırmaklar\n"),
+    ("siir.txt", verses),
+  ]
+
+  scenarios.run(main, autostart: false, files: files, () => {
+    expect run_command("learn -o m.model ornek.txt") == CommandResult {
+      stdout: "estimated size of the words: 33 bytes whole, 18 bytes split\n"
+        + "model: 4 stems and 1 suffix in 138 bytes\n",
+    }
+
+    expect run_command("pieces -m m.model")
+      == CommandResult { stdout: "kelAbAk\nmenAkşA\nyıldIz\nırmAk\n-lAr\n" }
+    expect run_command("split -m m.model", input: "YILDIZLAR, Kelebekler\nkuşlar\n")
+      == CommandResult { stdout: "yıldIz-lAr, kelAbAk-lAr\n[kuş]-lAr\n" }
+
+    expect run_command("pack -m m.model siir.txt -o p.verse") == CommandResult {}
+    expect run_command("pack -m m.model ornek.txt -o p.verse")
+      == refusal(2, `"p.verse": it already exists`)
+    expect run_command("unpack -m m.model p.verse") == CommandResult { stdout: verses }
+    expect run_command("unpack -m m.model siir.txt")
+      == refusal(1, "the packed poem is damaged, or wasn't packed with this model")
+
+    expect run_command("bind -m /dev/stdin -o a.book /dev/stdin")
+      == refusal(2, "--model /dev/stdin and a poem can't both come from standard input")
+    expect read_file_bytes("a.book") is none
+  })
+}
+
 test "a long poem that isn't UTF-8 comes back through files" with scenarios {
   with_model(() => {
     long = concat([poem, [0xfd, 0, 0xff]]).repeat(2500)
