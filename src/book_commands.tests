@@ -3,47 +3,11 @@ import server/scenarios {
   CommandResult, check_all_or_nothing, check_concurrent, read_file, read_file_bytes, run_command,
   write_file,
 }
-import ./book_file
-import ./fixtures { saved_file }
-
-const ilim = "İlim ilim bilmektir\r\nİlim kendin bilmektir\nSAATler ılık"
-
-const collection: [(Str, [u8])] = [
-  ("empty.txt", ""),
-  ("v.txt", "A: a after a\nA: e after e\nO: e after a\nO: a after e\n"),
-  ("siirler/yunus/ilim.txt", ilim),
-  ("siirler/yunus-emre.txt", "Bana seni gerek seni\n"),
-  ("siirler/Irmak.txt", "IRMAK\n"),
-  ("siirler/ırmak.txt", "ırmaklarda\n"),
-  ("siirler/boş.txt", ""),
-  ("siirler/.taslak", "x\n"),
-  ("siirler/.eski/a.txt", "y\n"),
-  ("ek/mani.txt", "Şu dağlar olmasaydi\n"),
-  ("yeni/mani.txt", "Şu dağlar olmasaydı\n"),
-]
-
-const listing = "6\tIrmak.txt\n0\tboş.txt\n22\tmani.txt\n21\tyunus-emre.txt\n59\tyunus/ilim.txt\n"
-  + "12\tırmak.txt\n"
-
-// Runs a test's commands on a machine that has two models, and a.book, which was bound with
-// m.model.
-fn with_book(scene: fn()) {
-  scenarios.run(main, autostart: false, files: collection, () => {
-    expect run_command("learn -o m.model empty.txt").exit_code == 0
-    expect run_command("learn --vowels v.txt -o n.model empty.txt").exit_code == 0
-    expect run_command("bind -m m.model -o a.book siirler ek/mani.txt")
-      == CommandResult { stderr: siirler_notices() }
-    scene()
-  })
+import ./book_tests/helpers {
+  ambiguity, anthology, bytes_of, check_not_bound, check_unbound, everyday, forge, ilim, listing,
+  mac_names, packed_entry, passed_over, with_book,
 }
-
-fn bytes_of(path: Str) -> List<u8> { read_file_bytes(path) else panic("the test wrote it") }
-
-fn check_not_bound(arguments: Str, exit_code: u8, message: Str, notices: Str = "") {
-  expect run_command("bind -m m.model -o b.book {arguments}")
-    == CommandResult { exit_code, stderr: "{notices}verse: {message}\n" }
-  expect read_file_bytes("b.book") is none
-}
+import ./fixtures { refusal, saved_file }
 
 test "a book lists its poems by their names' bytes, without the hidden ones" with scenarios {
   with_book(() => {
@@ -59,15 +23,6 @@ test "a hidden file or folder is bound if it's given by itself" with scenarios {
       == CommandResult { stdout: "2\t.taslak\n2\ta.txt\n" }
   })
 }
-
-// What bind says of the hidden things that are below `folder`.
-fn passed_over(folder: Str, hidden: [Str]) -> Text {
-  hidden
-    .map(below => "verse: passed over \"{below}\" in {folder}, since it begins with a dot\n")
-    .join("")
-}
-
-fn siirler_notices() -> Text { passed_over("siirler", [".eski", ".taslak"]) }
 
 test "bind says that it passed over a title that begins with dots" with scenarios {
   with_book(() => {
@@ -136,7 +91,7 @@ test "bind says which name is at fault, and writes nothing" with scenarios {
       "siirler yunus",
       2,
       `the name "yunus" is a folder in another poem's name`,
-      siirler_notices(),
+      everyday.notices(),
     )
 
     check_not_bound("odd", 2, "the name \"a\tb/c\" has a control character")
@@ -202,13 +157,17 @@ fn damage_report(stdout: Str = "") -> CommandResult {
   CommandResult { ..refusal(1, "bad.book is damaged, and may have lost poems"), stdout }
 }
 
-// Makes bad.book from a.book, by changing the first byte of `part`.
-fn damage(part: Str) {
+// Makes bad.book from a.book, by changing a byte where `part` first comes, or where it last does.
+// Changing a name loses its poem. "SLB1" begins the header, which has a copy, so that loses none.
+fn damage(part: Str, last: Bool = false) {
   var file = bytes_of("a.book")
-  at = file.find_bytes(part) else panic("the book has it")
-  file[at] ^= 1
+  at = if last { file.find_last_bytes(part) } else { file.find_bytes(part) }
+  file[at else panic("the book has it")] ^= 1
   write_file("bad.book", file)
 }
+
+// An entry whose body doesn't unpack.
+fn broken_entry(name: Str) -> Entry { Entry { name: name.bytes, body: List.filled(40, u8(0xfe)) } }
 
 test "a damaged book still gives its sound poems" with scenarios {
   with_book(() => {
@@ -231,47 +190,17 @@ test "damage is reported even if no poem is lost" with scenarios {
   })
 }
 
-// Makes bad.book, with right checksums. It has `record`, and then a sound poem named z.
-fn forge(record: [u8]) {
-  saved = model_file.read(bytes_of("m.model"))
-  sound = concat(["z\0", packing.pack_body(saved, "gül")])
-  write_file("bad.book", book_file.write([copy record, sound], saved.id))
-}
-
 test "a forged poem that doesn't unpack is damage" with scenarios {
   with_book(() => {
-    forge(concat(["a\0", List.filled(40, u8(0xfe))]))
+    forge("bad.book", [broken_entry("a"), packed_entry("z", "gül")])
     expect run_command("read bad.book a -m m.model") == damage_report()
     expect run_command("read bad.book z -m m.model") == CommandResult { stdout: "gül" }
     expect run_command("list bad.book -m m.model") == damage_report("4\tz\n")
   })
 }
 
-const anthology: [(Str, [u8])] = [
-  ("empty.txt", ""),
-  ("siirler/halk/yunus/ilim.txt", "İlim ilim bilmektir\r\nİlim kendin bilmektir"),
-  ("siirler/halk/bilim.txt", "Bilim\n"),
-  ("siirler/halk/yunus/gel.txt", "Gel gör beni aşk neyledi\n"),
-  ("siirler/divan/gel.txt", "Gel ey gönül\n"),
-  ("siirler/mani.txt", "Şu dağlar olmasaydı\n"),
-  ("siirler/halk/mani.txt", "Çiçeği solmasaydı\n"),
-]
-
-// Runs a test's commands on a machine whose a.book has some titles twice.
-fn with_anthology(scene: fn()) {
-  scenarios.run(main, autostart: false, files: anthology, () => {
-    expect run_command("learn -o m.model empty.txt").exit_code == 0
-    expect run_command("bind -m m.model -o a.book siirler") == CommandResult {}
-    scene()
-  })
-}
-
-fn ambiguity(name: Str, full_names: [Text]) -> CommandResult {
-  refusal(2, "ambiguous name: \"{name}\" fits these poems:\n{full_names.join("\n")}")
-}
-
 test "a short name of just one poem gives that poem" with scenarios {
-  with_anthology(() => {
+  with_book(anthology, () => {
     poem = "İlim ilim bilmektir\r\nİlim kendin bilmektir"
     for at, name in ["ilim", "ilim.txt", "yunus/ilim", "yunus/ilim.txt", "halk/yunus/ilim"] {
       expect run_command("read a.book {name} -m m.model") == CommandResult { stdout: poem }
@@ -289,14 +218,14 @@ test "a short name of just one poem gives that poem" with scenarios {
 }
 
 test "a full name gives its own poem, whatever else it fits" with scenarios {
-  with_anthology(() => {
+  with_book(anthology, () => {
     expect run_command("read a.book mani.txt -m m.model")
       == CommandResult { stdout: "Şu dağlar olmasaydı\n" }
   })
 }
 
 test "a short name of several poems gives their full names, and no poem" with scenarios {
-  with_anthology(() => {
+  with_book(anthology, () => {
     expect run_command("read a.book mani -m m.model {each("", "-o back")}")
       == ambiguity("mani", ["halk/mani.txt", "mani.txt"])
     expect read_file("back") is none
@@ -304,7 +233,7 @@ test "a short name of several poems gives their full names, and no poem" with sc
 }
 
 test "each ambiguous name is given exactly, however long or odd" with scenarios {
-  with_anthology(() => {
+  with_book(anthology, () => {
     full_names: List<Text> = [
       "a, \"b\"\\/gel",
       "uzun/".repeat(250) + "gel",
@@ -316,24 +245,8 @@ test "each ambiguous name is given exactly, however long or odd" with scenarios 
   })
 }
 
-// Makes a.book, in which two names have combining marks, as a Mac may store them.
-fn with_mac_names(scene: fn()) {
-  files: [(Str, [u8])] = [
-    ("m.model", saved_file("v2/blank.model")),
-    ("siirler/gu\u{308}l.txt", "Gül açtı\n"),
-    ("siirler/halk/gül.txt", "Gül soldu\n"),
-    ("siirler/halk/I\u{307}c\u{327}li c\u{327}ag\u{306}rı.txt", "Çağırayım Mevlâm seni\n"),
-    ("siirler/slb.txt", "SLB1 diye başlayan bir şiir de şiirdir,\nkitap değildir\n"),
-  ]
-
-  scenarios.run(main, autostart: false, files: files, () => {
-    expect run_command("bind -m m.model -o a.book siirler") == CommandResult {}
-    scene()
-  })
-}
-
 test "a name that looks like two poems' gives neither, unless it's exact" with scenarios {
-  with_mac_names(() => {
+  with_book(mac_names, () => {
     for name in ["gül.txt", "gül", "gu\u{308}l"] {
       expect run_command("read a.book {name} -m m.model")
         == ambiguity(name, ["gu\u{308}l.txt", "halk/gül.txt"])
@@ -345,7 +258,7 @@ test "a name that looks like two poems' gives neither, unless it's exact" with s
 }
 
 test "a letter finds its plain letter and mark, but not its plain letter alone" with scenarios {
-  with_mac_names(() => {
+  with_book(mac_names, () => {
     expect run_command("read a.book 'İçli çağrı' -m m.model")
       == CommandResult { stdout: "Çağırayım Mevlâm seni\n" }
     expect run_command("read a.book halk/gu\u{308}l.txt -m m.model")
@@ -357,17 +270,17 @@ test "a letter finds its plain letter and mark, but not its plain letter alone" 
 }
 
 test "in a damaged book, a full name that's spelled another way is a short name" with scenarios {
-  with_mac_names(() => {
+  with_book(mac_names, () => {
     command = "read bad.book halk/gu\u{308}l.txt -m m.model"
     damage("SLB1")
     expect run_command(command) == CommandResult { stdout: "Gül soldu\n" }
-    damage("slb.txt")
+    damage("other.txt")
     expect run_command(command) == damage_report()
   })
 }
 
 test "a poem is dropped only by its full name" with scenarios {
-  with_anthology(() => {
+  with_book(anthology, () => {
     check_not_bound(
       "--from a.book --drop ilim.txt",
       2,
@@ -377,11 +290,9 @@ test "a poem is dropped only by its full name" with scenarios {
 }
 
 test "a lost poem's name never gives another poem" with scenarios {
-  with_anthology(() => {
+  with_book(anthology, () => {
     // The last name in the book is mani.txt, which is also short for halk/mani.txt.
-    var file = bytes_of("a.book")
-    file[file.find_last_bytes("mani.txt") else panic("the book has it")] ^= 1
-    write_file("bad.book", file)
+    damage("mani.txt", last: true)
     for name in ["mani.txt", "mani", "gel", "ilim"] {
       expect run_command("read bad.book {name} -m m.model") == damage_report()
     }
@@ -392,7 +303,7 @@ test "a lost poem's name never gives another poem" with scenarios {
 }
 
 test "short names work in a damaged book that has lost no poem" with scenarios {
-  with_anthology(() => {
+  with_book(anthology, () => {
     damage("SLB1")
     expect run_command("read bad.book bilim -m m.model") == CommandResult { stdout: "Bilim\n" }
     expect run_command("read bad.book gel -m m.model")
@@ -402,27 +313,12 @@ test "short names work in a damaged book that has lost no poem" with scenarios {
 }
 
 test "a forged poem that doesn't unpack keeps its full and short names" with scenarios {
-  with_anthology(() => {
-    saved = model_file.read(bytes_of("m.model"))
-    entries = [
-      Entry { name: "a/b.txt".bytes, body: packing.pack_body(saved, "gül") },
-      Entry { name: "b.txt".bytes, body: List.filled(40, u8(0xfe)) },
-      Entry { name: "c.txt".bytes, body: List.filled(40, u8(0xfe)) },
-    ]
-
-    write_file("bad.book", books.write(entries, saved.id))
+  with_book(anthology, () => {
+    entries = [packed_entry("a/b.txt", "gül"), broken_entry("b.txt"), broken_entry("c.txt")]
+    forge("bad.book", entries)
     expect run_command("read bad.book {each("b.txt", "c")} -m m.model") == damage_report()
     expect run_command("read bad.book b -m m.model") == ambiguity("b", ["a/b.txt", "b.txt"])
   })
-}
-
-// Checks that `folder` has each poem of siirler that isn't hidden.
-fn check_unbound(folder: Str) {
-  for (path, text) in collection {
-    name = path.strip_prefix("siirler/") else continue
-    expected: [u8]? = if name.starts_with(".") { none } else { text }
-    expect read_file_bytes("{folder}/{name}") == expected
-  }
 }
 
 test "unbind writes each poem under its name" with scenarios {
@@ -452,9 +348,7 @@ test "an odd name comes back exactly" with scenarios {
 test "a name that's too long for this disk can still be read and dropped" with scenarios {
   with_book(() => {
     name = "ş".repeat(200)
-    saved = model_file.read(bytes_of("m.model"))
-    entry = Entry { name: name.bytes, body: packing.pack_body(saved, ilim) }
-    write_file("mac.book", books.write([entry], saved.id))
+    forge("mac.book", [packed_entry(name, ilim)])
     expect run_command("read mac.book {name} -m m.model") == CommandResult { stdout: ilim }
     expect run_command("unbind mac.book -m m.model -o out").exit_code == 2
     expect run_command("bind -m m.model -o b.book --from mac.book --drop {name} ek")
@@ -486,7 +380,8 @@ test "unbind writes the sound poems of a damaged book" with scenarios {
 
 test "a forged name is never written" with scenarios {
   with_book(() => {
-    forge(concat([each("../x", "/x", "a/../../x", ".git/x"), [0, 0xff, 'a']]))
+    name = each("../x", "/x", "a/../../x", ".git/x")
+    forge("bad.book", [packed_entry(name, "a"), packed_entry("z", "gül")])
     expect run_command("unbind bad.book -m m.model -o out") == damage_report()
     expect read_file("out/z") == "gül"
     for path in ["x", "/x", "out/x", "out/.git/x"] { expect read_file(path) is none }
@@ -530,7 +425,7 @@ test "a book that's moved to another model is the one that its files would give"
     expect run_command("bind -m {other} -o moved --from a.book --from-model m.model")
       == CommandResult {}
     expect run_command("bind -m {other} -o fresh ek siirler")
-      == CommandResult { stderr: siirler_notices() }
+      == CommandResult { stderr: everyday.notices() }
     expect bytes_of("moved") == bytes_of("fresh")
     expect run_command("unbind moved -m {other} -o out") == CommandResult {}
     check_unbound("out")
@@ -588,9 +483,10 @@ test "a file is a book only if it begins with a whole and sound header" with sce
     var bad_checksum = copy book
     bad_checksum[25] ^= 1
     text = concat(["SLB1 diye başlayan bir şiir de şiirdir,\nkitap değildir\n"])
-    write_file("other", each(text, copy book[..25], bad_checksum, ['\n'] + book))
-    expect run_command("bind -m m.model -o b.book other") == CommandResult {}
-    expect run_command("learn -o new.model other").exit_code == 0
+    write_file("raf/other", each(text, copy book[..25], bad_checksum, ['\n'] + book))
+    expect run_command("bind -m m.model -o b.book raf/other") == CommandResult {}
+    expect run_command("bind -m m.model -o c.book raf") == CommandResult {}
+    expect run_command("learn -o new.model raf/other").exit_code == 0
   })
 }
 
@@ -605,9 +501,7 @@ test "a book may still be passed over, packed, or carried over inside another" w
     expect run_command("unpack -m m.model packed -o unpacked") == CommandResult {}
     expect bytes_of("unpacked") == book
 
-    saved = model_file.read(bytes_of("m.model"))
-    inner = Entry { name: "inner".bytes, body: packing.pack_body(saved, book) }
-    write_file("outer.book", books.write([inner], saved.id))
+    forge("outer.book", [packed_entry("inner", book)])
     expect run_command("bind -m n.model -o c.book --from outer.book --from-model m.model")
       == CommandResult {}
     expect run_command("read c.book inner -m n.model -o back") == CommandResult {}

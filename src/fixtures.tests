@@ -1,4 +1,6 @@
-// The sample poems, their model and the saved files, for the tests of several modules.
+// What the tests of several modules share: the sample poems, their model, the saved files, and how
+// a command refuses.
+import server/scenarios { CommandResult }
 import ./learning { Samples }
 import ./model { Model }
 import ./vowel_classes
@@ -20,4 +22,8 @@ const saved_files = embed "../golden/"
 pub fn saved_file(name: Str) -> [u8] {
   (_, bytes) = saved_files.first_where(((found, _)) => found == name) else panic("it's in golden/")
   bytes
+}
+
+pub fn refusal(exit_code: u8, message: Str) -> CommandResult {
+  CommandResult { exit_code, stderr: "verse: {message}\n" }
 }

@@ -3,7 +3,7 @@ import server/scenarios {
   CommandResult, check_all_or_nothing, check_concurrent, read_file, read_file_bytes, run_command,
   write_file,
 }
-import ./fixtures { saved_file }
+import ./fixtures { refusal, saved_file }
 
 const sample = "Çiçek çiçekler, yaprak yapraklar\nDeniz denizler, bulut bulutlar\n"
 const poem = "IŞIK denizler,\r\nİnce saatler"
@@ -14,10 +14,6 @@ fn with_model(scene: fn()) {
     expect run_command("learn sample -o model").exit_code == 0
     scene()
   })
-}
-
-fn refusal(exit_code: u8, message: Str) -> CommandResult {
-  CommandResult { exit_code, stderr: "verse: {message}\n" }
 }
 
 test "learning says what it found, and gives the same model each time" with scenarios {
