@@ -1,5 +1,6 @@
-// The `verse` command. This is the only module that reads or writes anything.
-part book_commands
+// The `verse` command: its command line, and what it runs for each. This module, with its parts in
+// commands/, is the only one that reads or writes anything.
+part commands/learn, commands/books, commands/stdin, commands/files
 
 import cli
 import error
@@ -36,31 +37,26 @@ claim before Samples.add(_, poem) { not book_file.begins_with_header(poem) }
 
 // Packs Turkish poems, using stems and suffixes that it learns from samples.
 type Command =
-  | learn(poems: Poems, LearnOptions)          // make a model from sample poems, one in each file
-  | pack(poem: cli.FileOrDash?, Options)       // pack a poem
-  | unpack(packed: cli.FileOrDash?, Options)   // get a poem back
-  | split(poem: cli.FileOrDash?, Options)      // show how a poem's words are split
-  | pieces(Options)                            // list a model's stems and suffixes
-  | bind(poems: List<cli.File>, BindOptions)   // make a book from files and folders of poems
-  | list(book: cli.File, ListOptions)          // list a book's poems, with their sizes
-  | read(book: cli.File, name: Text, Options)  // get one poem, by its full or short name
-  | unbind(book: cli.File, UnbindOptions)      // write a book's poems to a new folder
+  | learn(poems: Poems, LearnOptions)  // make a model from sample poems, one in each file
+  | pack(poem: cli.FileOrDash?, OutputOptions)  // pack a poem
+  | unpack(packed: cli.FileOrDash?, OutputOptions)  // get a poem back
+  | split(poem: cli.FileOrDash?, OutputOptions)  // show how a poem's words are split
+  | pieces(OutputOptions)  // list a model's stems and suffixes
+  | bind(poems: List<cli.File>, BindOptions)  // make a book from files and folders of poems
+  | list(book: cli.File, ListOptions)  // list a book's poems, with their sizes
+  | read(book: cli.File, name: Text, OutputOptions)  // get one poem, by its full or short name
+  | unbind(book: cli.File, UnbindOptions)  // write a book's poems to a new folder
 
 type Poems = List<cli.File> where it.size > 0
 
-data LearnOptions {
-  vowels: cli.File?,  // the vowel classes, if not the Turkish ones
-  out: cli.File,      // a new file for the model
-}
-
-data Options {
+// The options of pack, unpack, split, pieces and read, which each print or save one result.
+data OutputOptions {
   model: cli.File,  // the model that `learn` made
   out: cli.File?,   // a new file to write, in place of standard output
 }
 
 Command is cli.Cli
-LearnOptions is cli.Cli { out as "-o --out" }
-Options is cli.Cli { model as "-m --model", out as "-o --out" }
+OutputOptions is cli.Cli { model as "-m --model", out as "-o --out" }
 
 // A file could be read, but what it holds is no good.
 data BadInput { message: Text }
@@ -105,95 +101,8 @@ fn run(command: Command) {
   }
 }
 
-// A poem on standard input would be empty if another file had been read from there first.
-fn check_stdin(command: Command) {
-  match command {
-    :pack(poem, options) | :unpack(poem, options) | :split(poem, options) => {
-      if poem?.file() is some(file) and not is_stdin(file) { return }
-      refuse_stdin("--model", options.model)
-    }
-    :learn(poems, options) => if poems.any(is_stdin) { refuse_stdin("--vowels", options.vowels) }
-    :bind(poems, options) => if poems.any(is_stdin) {
-      refuse_stdin("--model", options.model)
-      refuse_stdin("--from", options.from)
-      refuse_stdin("--from-model", options.from_model)
-    }
-    :pieces(_) | :list(_, _) | :read(_, _, _) | :unbind(_, _) => {}
-  }
-}
-
-fn refuse_stdin(option: Str, named: cli.File?) {
-  if named is some(file) and is_stdin(file) {
-    fail BadRequest {
-      message: "{option} {file.text()} and a poem can't both come from standard input",
-    }
-  }
-}
-
-fn is_stdin(file: cli.File) -> Bool { file.text() is "/dev/stdin" | "/dev/fd/0" }
-
-fn learn(poems: [cli.File], options: LearnOptions) {
-  // No model is written that would then be refused.
-  claim before io.save_new(_, file) { model_file.read(file) returned _ }
-
-  var samples = Samples(read_vowel_classes(options.vowels))
-  for poem in poems { samples.add(read_unless_book(poem.path(), poem.text())) }
-  learned = samples.learn() catch _ {
-    fail BadInput { message: "the samples have more words than a model can count" }
-  }
-
-  file = model_file.write(learned.model)
-  _ = model_file.read(file) catch e {
-    fail BadInput { message: "the model of these samples {e.message}" }
-  }
-
-  io.save_new(options.out.path(), file)
-  io.write_stdout(summary(learned, file.size))
-}
-
-fn summary(learned: Learned, file_size: Int) -> Text {
-  pieces = learned.model.vocabulary.pieces[blank_count..]
-  stems = pieces.count(piece => piece.role == :stem).with_noun("stem", "stems")
-  suffixes = pieces.count(piece => piece.role == :suffix).with_noun("suffix", "suffixes")
-  whole = in_bytes(learned.whole_estimate)
-  split = in_bytes(learned.split_estimate)
-  "estimated size of the words: {whole} bytes whole, {split} bytes split\n"
-    + "model: {stems} and {suffixes} in {file_size} bytes\n"
-}
-
-fn in_bytes(cost: Cost) -> Int { cost.ceil_div(8 * units_per_bit) }
-
 fn unpack(saved: SavedModel, packed: [u8]) -> List<u8> {
   packing.unpack(saved, packed) catch _ {
     fail BadInput { message: "the packed poem is damaged, or wasn't packed with this model" }
   }
-}
-
-fn read_vowel_classes(named: cli.File?) -> Harmony {
-  file = named else return vowel_classes.turkish()
-  bytes = io.reader(file.path()).read_all()
-  vowel_classes.parse(bytes) catch e {
-    fail BadInput { message: "{file.text()}, line {e.number}: {e.problem.message}" }
-  }
-}
-
-fn read_model(file: cli.File) -> SavedModel {
-  bytes = io.reader(file.path()).read_all()
-  model_file.read(bytes) catch e { fail BadInput { message: "{file.text()} {e.message}" } }
-}
-
-// Reads one of POEMS. `label` is what a message calls it.
-fn read_unless_book(path: Path, label: Str) -> List<u8> {
-  bytes = io.reader(path).read_all()
-  if book_file.begins_with_header(bytes) {
-    fail BadRequest { message: "{label} is a book, and not a poem" }
-  }
-
-  bytes
-}
-
-fn read_input(file: cli.FileOrDash?) -> List<u8> { io.reader_or_stdin(file?.path()).read_all() }
-
-fn write_output(options: Options, bytes: [u8]) {
-  if options.out is some(file) { io.save_new(file.path(), bytes) } else { io.write_stdout(bytes) }
 }

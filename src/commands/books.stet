@@ -171,11 +171,6 @@ fn unbind(file: cli.File, options: UnbindOptions) {
   if not is_sound { fail damaged(file) }
 }
 
-fn read_book(file: cli.File, saved: SavedModel) -> Book {
-  bytes = io.reader(file.path()).read_all()
-  books.read(bytes, saved.id) catch e { fail BadInput { message: "{file.text()} {e.message}" } }
-}
-
 fn damaged(book: cli.File) -> BadInput {
   BadInput { message: "{book.text()} is damaged, and may have lost poems" }
 }
