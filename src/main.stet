@@ -1,6 +1,6 @@
 // The `verse` command: its command line, and what it runs for each. This module, with its parts in
 // commands/, is the only one that reads or writes anything.
-part commands/learn, commands/books, commands/stdin, commands/files
+part commands/learn, commands/books, commands/stdin, commands/files, commands/messages
 
 import cli
 import error
@@ -58,21 +58,12 @@ data OutputOptions {
 Command is cli.Cli
 OutputOptions is cli.Cli { model as "-m --model", out as "-o --out" }
 
-// A file could be read, but what it holds is no good.
-data BadInput { message: Text }
-
-// The command line asks for something that can't be done.
-data BadRequest { message: Text }
-
-// A short name fits several poems.
-data Ambiguous { name: Text, full_names: List<List<u8>> }
-
 fn main() -> u8 {
   command = cli.read<Command>("verse", reject_repeats: true) catch e { return cli.report(e) }
   run(command) catch failure {
     return match failure {
-      BadInput(bad) => io.report(1, "verse: {system.unquoted_line(bad.message)}")
-      BadRequest(bad) => io.report(2, "verse: {system.unquoted_line(bad.message)}")
+      BadInput(bad) => io.report(1, message_line(bad.message))
+      BadRequest(bad) => io.report(2, message_line(bad.message))
       Ambiguous(ambiguous) => report_ambiguous(ambiguous)
       io.Error(e) => io.report(2, "verse: {e}")
       error.Error(e) => io.report(2, "verse: {e}")

@@ -66,6 +66,19 @@ test "each ambiguous name is given exactly, however long or odd" with scenarios 
   })
 }
 
+test "a name's own quotes and backslashes are escaped only if it's ambiguous" with scenarios {
+  with_book(() => {
+    name = `"a\b"`
+    expect run_command("read a.book '{name}' -m m.model")
+      == refusal(2, `a.book has no poem named ""a\b""`)
+
+    full_names: List<Text> = ["x/{name}", "y/{name}"]
+    for path in full_names { write_file("odd/{path}", "") }
+    expect run_command("bind -m m.model -o b.book odd") == CommandResult {}
+    expect run_command("read b.book '{name}' -m m.model") == ambiguity(`\x22a\x5cb\x22`, full_names)
+  })
+}
+
 test "a name that looks like two poems' gives neither, unless it's exact" with scenarios {
   with_book(mac_names, () => {
     for name in ["gül.txt", "gül", "gu\u{308}l"] {

@@ -42,7 +42,8 @@ fn bind(poems: [cli.File], options: BindOptions) {
 
   file = books.write(entries, saved.id) catch failure {
     message = match failure {
-      books.BadName(bad) => "the name {quoted(bad.name)} {bad.fault.message}"
+      books.BadName(bad) =>
+        "the name {quoted(system.decode_file_name(bad.name))} {bad.fault.message}"
       books.Empty(_) => "the book would be empty: neither POEMS nor --from gives it a poem"
     }
 
@@ -69,7 +70,8 @@ fn carry_over(options: BindOptions, saved: SavedModel) -> List<Entry> {
   if not is_sound { fail damaged(file) }
   for name in dropped {
     if book.find(name) is none {
-      fail BadRequest { message: "--drop: {file.text()} has no poem named {quoted(name)}" }
+      missing = quoted(system.decode_file_name(name))
+      fail BadRequest { message: "--drop: {file.text()} has no poem named {missing}" }
     }
   }
 
@@ -88,10 +90,9 @@ fn gather(given: cli.File, saved: SavedModel, edit notices: Text) -> List<Entry>
 
   var entries = List<Entry>()
   for found in io.walk(given.path(), enter: below => not names.is_hidden(below)) {
-    label = "\"{found.name}\" in {given.text()}"
+    label = "{quoted(found.name)} in {given.text()}"
     if names.is_hidden(found.name) {
-      escaped = system.unquoted_line(label).unquoted()
-      notices.add("verse: passed over {escaped}, since it begins with a dot\n")
+      notices.add("{message_line("passed over {label}, since it begins with a dot")}\n")
     } else if found.stat.kind == :file {
       entries.push(pack_entry(found.name, read_unless_book(found.path, label), saved))
     } else if found.stat.kind != :folder {
@@ -127,18 +128,10 @@ fn read_poem(file: cli.File, name: Str, saved: SavedModel) -> List<u8> {
   entry = found.first() else {
     // The name may be one that was lost.
     if book.is_damaged { fail damaged(file) }
-    fail BadRequest { message: "{file.text()} has no poem named \"{name}\"" }
+    fail BadRequest { message: "{file.text()} has no poem named {quoted(name)}" }
   }
 
   packing.unpack_body(saved.model, entry.body) catch _ { fail damaged(file) }
-}
-
-fn report_ambiguous(ambiguous: Ambiguous) -> u8 {
-  Log.line("verse: ambiguous name: \"{system.unquoted_line(ambiguous.name)}\" fits these poems:")
-
-  // The names are given exactly as `list` gives them. A log line would cut them short.
-  _ = Stderr.write(ambiguous.full_names.flat_map(name => name + ['\n']))
-  2
 }
 
 const tree_options = system.TreeOptions {
@@ -170,9 +163,3 @@ fn unbind(file: cli.File, options: UnbindOptions) {
   for (below, poem) in left_over { io.save_new("{folder}/{below}", poem) }
   if not is_sound { fail damaged(file) }
 }
-
-fn damaged(book: cli.File) -> BadInput {
-  BadInput { message: "{book.text()} is damaged, and may have lost poems" }
-}
-
-fn quoted(name: [u8]) -> Text { "\"{system.decode_file_name(name)}\"" }
