@@ -1,6 +1,7 @@
 // The `verse` command: its command line, and what it runs for each. This module, with its parts in
 // commands/, is the only one that reads or writes anything.
-part commands/learn, commands/books, commands/stdin, commands/files, commands/messages
+part commands/learn, commands/bind, commands/books
+part commands/stdin, commands/files, commands/messages
 
 import cli
 import error
