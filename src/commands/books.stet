@@ -40,32 +40,13 @@ fn read_poem(file: cli.File, name: Str, saved: SavedModel) -> List<u8> {
   packing.unpack_body(saved.model, entry.body) catch _ { fail damaged(file) }
 }
 
-const tree_options = system.TreeOptions {
-  max_total_bytes: system.no_limit,
-  max_entries: system.no_limit,
-  max_name_bytes: system.no_limit,
-  max_depth: system.no_limit,
-  mode: 0o666,
-}
-
 fn unbind(file: cli.File, options: UnbindOptions) {
   saved = read_model(options.model)
   book = read_book(file, saved)
-  folder = options.out.path()
-  var is_sound = true, left_over = List<(Text, List<u8>)>()
-  file_trees.save_tree_with(folder, tree_options, tree => {
-    is_sound = book.unpack_each(saved.model, (name, poem) => {
-      below = system.decode_file_name(name)
-
-      // A tree refuses the names that it uses for its own drafts, but a poem may have one.
-      if below.lower_ascii().starts_with(".partial-tree-") {
-        left_over.push((below, poem))
-      } else {
-        tree.add_file(below, add => add(poem))
-      }
-    })
+  var is_sound = true
+  save_folder(options.out.path(), add => {
+    is_sound = book.unpack_each(saved.model, (name, poem) => add(name, poem))
   })
 
-  for (below, poem) in left_over { io.save_new("{folder}/{below}", poem) }
   if not is_sound { fail damaged(file) }
 }
