@@ -9,6 +9,7 @@ import ./book_file
 import ./model { Model }
 import ./names { Fault }
 import ./packing
+import ./short_names { ShortName, is_short_for }
 
 pub data Entry { name: List<u8>, body: List<u8> }
 
@@ -85,16 +86,15 @@ pub fn Book.find(self, name: [u8]) -> read Entry? {
 pub fn Book.look_up(self, name: [u8]) -> List<Entry> {
   claim if @find(name) is some(entry) { result == [entry] }
   claim if @find(name) is none and not @has_lost_any {
-    result
-      == @entries.filter(entry => names.fits(names.decomposed(name), names.decomposed(entry.name)))
+    result == @entries.filter(entry => is_short_for(name, entry.name))
   }
 
   if @find(name) is some(entry) { return [entry] }
 
   // The name may be a lost poem's, full or short, and then any other poem would be the wrong one.
   if @has_lost_any { return [] }
-  short = names.decomposed(name)
-  @entries.filter(entry => names.is_short_for(short, names.decomposed(entry.name)))
+  short = ShortName(name)
+  @entries.filter(entry => short.fits(entry.name))
 }
 
 // Gives `handle` the name and the bytes of each sound poem, and returns whether the whole book is

@@ -1,6 +1,7 @@
 import unicode
 import ./fixtures { saved_file }
 import ./model_file
+import ./short_names { ways_to_write }
 
 const model_id: u32 = 7
 
@@ -115,7 +116,7 @@ test "a name that isn't exact means every entry that it looks short for" (picks:
       meant = if stored.has(name) {
         [name]
       } else {
-        stored.filter(other => names.is_short_for(unicode.nfc(name), unicode.nfc(other)))
+        stored.filter(other => ways_to_write(unicode.nfc(other)).has(unicode.nfc(name)))
       }
 
       expect book.look_up(name) == entries_of(meant)

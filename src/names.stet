@@ -1,6 +1,6 @@
-// The names of a book's poems. Each is a path below a folder, such as yunus/ilim.txt. `bind` and
-// the book's readers go by the same rules, so a reader accepts just the names that `bind` could
-// write.
+// Which names a book's poems may have. Each is a path below a folder, such as yunus/ilim.txt.
+// `bind` and the book's readers go by the same rules, so a reader accepts just the names that
+// `bind` could write. short_names.stet says what else a poem may be called.
 
 // No file that `bind` can open has a longer path, or a longer name of its own.
 const max_path_bytes = 4096
@@ -52,69 +52,9 @@ pub fn clash(sorted: [List<u8>], at: Int) -> Fault? {
   if first.starts_with(folder) { :is_folder } else { none }
 }
 
-// Whether `short` is `name` without any of its leading folders, or its final .txt, or both. It may
-// also be the whole name.
-pub fn is_short_for(short: [u8], name: [u8]) -> Bool {
-  claim result == fits(short, name)
-
-  if short.is_empty() { return false }
-  ends_with_parts(name, short)
-    or (name.strip_suffix(".txt") is some(bare) and ends_with_parts(bare, short))
-}
-
-fn ends_with_parts(path: [u8], parts: [u8]) -> Bool {
-  path.strip_suffix(parts) is some(folders) and (folders.is_empty() or folders.ends_with("/"))
-}
-
-// Spells each Turkish letter that has a mark as its plain letter and a combining mark, as a Mac may
-// store it. So a name's spellings all give the same bytes.
-pub fn decomposed(name: [u8]) -> List<u8> {
-  text = name.utf8() else return copy name
-  var spelled = ""
-  for letter in text.chars {
-    if letter_and_mark(letter) is some(pair) {
-      spelled.add(pair)
-    } else {
-      spelled.push_char(letter)
-    }
-  }
-
-  spelled.into_bytes()
-}
-
-table letter_and_mark(letter: Char) -> Str? {
-  'ç'  => "c\u{327}"
-  'Ç'  => "C\u{327}"
-  'ş'  => "s\u{327}"
-  'Ş'  => "S\u{327}"
-  'ğ'  => "g\u{306}"
-  'Ğ'  => "G\u{306}"
-  'ö'  => "o\u{308}"
-  'Ö'  => "O\u{308}"
-  'ü'  => "u\u{308}"
-  'Ü'  => "U\u{308}"
-  'â'  => "a\u{302}"
-  'Â'  => "A\u{302}"
-  'î'  => "i\u{302}"
-  'Î'  => "I\u{302}"
-  'û'  => "u\u{302}"
-  'Û'  => "U\u{302}"
-  'İ'  => "I\u{307}"
-  else => none
-}
-
 // Whether a path can only lead down from a folder. A zero byte would cut it short.
 pub spec fn stays_inside(path: [u8]) -> Bool {
   not path.has(0) and every part in path.parts('/') { part != "" and part != "." and part != ".." }
-}
-
-// Whether `short` is what's left of `name` from the start of one of its parts, with or without a
-// final .txt.
-pub spec fn fits(short: [u8], name: [u8]) -> Bool {
-  short.size > 0 and any start in 0..name.size {
-    (start == 0 or name[start - 1] == '/')
-      and (name[start..] == short or name[start..] == short + ".txt".bytes)
-  }
 }
 
 pub spec fn clashes(name: [u8], other: [u8]) -> Bool {

@@ -1,5 +1,3 @@
-import unicode
-
 test "a name may be any path that bind could find" {
   expect fault(each("a", "yunus/ilim.txt", "boş şiir", ".taslak", "...", "a..b/c.", "-", `..\a`))
     is none
@@ -35,58 +33,6 @@ test "a clash is found just where comparing every pair finds one" (picks: List<L
 
     expect clash(sorted, at) == expected
   }
-}
-
-test "a short name leaves off leading folders, the final .txt, or both" {
-  name = "halk/yunus/ilim.txt"
-  for short in ["ilim", "ilim.txt", "yunus/ilim", "yunus/ilim.txt", "halk/yunus/ilim"] {
-    expect is_short_for(short, name)
-  }
-
-  for other in ["lim", "yunus", "halk/ilim", "/ilim", "İlim", "", "ilim.", ".txt", "/{name}"] {
-    expect not is_short_for(other, name)
-  }
-}
-
-test "only one .txt is left off, and only if something remains" {
-  expect is_short_for("a.txt", "a.txt.txt") and not is_short_for("a", "a.txt.txt")
-  expect not is_short_for("a", each("a.TXT", "a.md", "a.txt/b", "atxt"))
-  expect not is_short_for("a.txt", "b/a")
-  expect not is_short_for("", ".txt")
-}
-
-// Lists a name and its short names, by leaving off one folder after another.
-fn ways_to_write(name: Str) -> List<Text> {
-  parts = name.split('/').list()
-  var ways = List<Text>()
-  for left_off in 0..parts.size {
-    rest = parts[left_off..].join("/")
-    ways.push(rest)
-    ways.push(rest.trim_suffix(".txt"))
-  }
-
-  ways.filter(way => way != "")
-}
-
-test "of all the stretches of a name, just its short names fit it" (picks: List<u8>) {
-  pieces = ["a", "b", "/", ".txt"]
-  name = picks.first_items(8).map(pick => pieces[pick % 4]).join("")
-  ways = ways_to_write(name)
-  for start in 0..=name.size {
-    for end in start..=name.size {
-      expect is_short_for(name[start..end], name) == ways.has(name[start..end])
-    }
-  }
-}
-
-test "just the Turkish letters with marks are taken apart, as Unicode does it" {
-  for code in 0..=0x10ffff {
-    letter = "{Char.of(u32(code)) else continue}"
-    expected = if "çğöşüâîûÇĞÖŞÜÂÎÛİ".contains(letter) { unicode.nfd(letter) } else { letter }
-    expect decomposed(letter) == expected.bytes
-  }
-
-  expect decomposed(['a', 0xc3]) == ['a', 0xc3]
 }
 
 expect without_folders("ek/yeni/mani.txt") == "mani.txt" and without_folders("mani") == "mani"

@@ -42,8 +42,7 @@ pub proof fn a_name_finds_its_entries(entries: List<Entry>, model_id: u32, file:
   }
 
   claim if read(file, model_id) returns book and entries.all(entry => entry.name != name) {
-    book.look_up(name) == by_name(entries)
-      .filter(entry => names.fits(names.decomposed(name), names.decomposed(entry.name)))
+    book.look_up(name) == by_name(entries).filter(entry => is_short_for(name, entry.name))
   }
 
   all_but_one_are_found(by_name(entries), model_id, file, file, 0)
