@@ -24,8 +24,10 @@ fn fold_symbols(text: [Symbol], classes: Harmony) -> List<Symbol> {
 
   claim unfold_symbols(result, classes) == text
 
-  // After version 1, the vowels fold just as they would if the text had no capitals.
-  claim if classes.version != :v1 { classes.folds(in_small_letters(text), unmarked(result)) } by {
+  // Where harmony passes marks, the vowels fold just as they would if the text had no capitals.
+  claim if classes.version.harmony_passes_marks {
+    classes.folds(in_small_letters(text), unmarked(result))
+  } by {
     harmony.marks_are_passed_over(classes, capitals.fold(text), result)
   }
 

@@ -26,8 +26,7 @@ pub type Harmony { pub readonly version: Version, rules_after: List<List<Rule>> 
     }
   }
 
-  // Only in version 1 may classes overlap.
-  claim @version == :v1 or @is_unambiguous()
+  claim @version.classes_may_overlap or @is_unambiguous()
 
 pub fn Harmony.new(version: Version) -> Harmony { Harmony { version, rules_after: [] } }
 
@@ -39,13 +38,13 @@ const no_vowel: Symbol = 0
 pub fn Harmony.add(edit self, rule: Rule) -> Bool {
   claim result
     or (any vowel: Symbol { (old self).writes(rule.class, rule.previous, vowel) })
-    or (@version != :v1 and (old self).overlaps(rule))
+    or (not @version.classes_may_overlap and (old self).overlaps(rule))
   claim every other: Rule {
     @has(other) == ((old self).has(other) or (result and other == rule))
   }
 
   if @rules_for(rule.previous).any(other => other.class == rule.class) { return false }
-  if @version != :v1 and @overlaps(rule) { return false }
+  if not @version.classes_may_overlap and @overlaps(rule) { return false }
   @rules_after.grow_to(rule.previous + 1, [])
   @rules_after[rule.previous].push(rule)
   true
@@ -108,8 +107,7 @@ fn Harmony.unfold_symbol(self, previous: Symbol, symbol: Symbol) -> Symbol {
 
 // The vowel that harmony follows once `symbol` has been written.
 fn Harmony.vowel_after(self, previous: Symbol, symbol: Symbol) -> Symbol {
-  // In version 1, a case mark ends the word as far as harmony goes.
-  if symbol >= first_mark and @version != :v1 { return previous }
+  if symbol >= first_mark and @version.harmony_passes_marks { return previous }
   if ends_word(symbol) { return no_vowel }
   if @rules_for(symbol).is_empty() { previous } else { symbol }
 }
@@ -155,7 +153,7 @@ spec fn Harmony.folds_to(self, previous: Symbol, symbol: Symbol, folded: Symbol)
 // The nearest earlier letter of the same word that some rule comes after.
 pub spec fn Harmony.vowel_before(self, text: [Symbol], at: Int) -> Symbol {
   symbol = text.get(at - 1) else return no_vowel
-  if symbol >= first_mark and @version != :v1 { return @vowel_before(text, at - 1) }
+  if symbol >= first_mark and @version.harmony_passes_marks { return @vowel_before(text, at - 1) }
   if ends_word(symbol) { return no_vowel }
   if @rules_after.get(symbol) is some([_, ..]) { symbol } else { @vowel_before(text, at - 1) }
 }

@@ -57,7 +57,7 @@ test "an overlap is found at any of a line's letters, and comments count as line
   }
 }
 
-// The proof that endings fold alike needs this of the classes.
+// `parse` claims this of any classes. Here the built-in ones are tried, without its spec function.
 test "no two Turkish classes take the same vowel in the same place" {
   rules = turkish().rules()
   expect Set.of(rules.map(rule => (rule.previous, rule.vowel))).size == rules.size

@@ -1,9 +1,9 @@
-// Why case marks make no difference to harmony, after version 1.
+// Why case marks make no difference to harmony, in a version where it passes them.
 part of harmony
 
 // Taking the marks out of a text and out of its folding leaves a text and its folding.
 pub proof fn marks_are_passed_over(classes: Harmony, text: [Symbol], folded: [Symbol]) {
-  require classes.version != :v1, classes.folds(text, folded)
+  require classes.version.harmony_passes_marks, classes.folds(text, folded)
 
   claim classes.folds(unmarked(text), unmarked(folded))
   claim classes.vowel_before(text, text.size)
