@@ -1,6 +1,6 @@
 // Replaces capitals with small letters and marks, so that Gül, GÜL and gül are one word. The pairs
 // are the Turkish ones: I goes with ı, and İ with i.
-import ./symbols { Symbol, ends_word, first_mark, of_char, unmarked }
+import ./symbols { Symbol, ends_word, first_mark, is_class, of_char, unmarked }
 
 pub const one_capital: Symbol = first_mark       // The next letter is a capital.
 pub const all_capitals: Symbol = first_mark + 1  // The rest of the word is in capitals,
@@ -16,7 +16,7 @@ pub fn fold(text: [Symbol]) -> List<Symbol> {
   claim unmarked(result) == in_small_letters(text)
 
   // That leaves A to Z free to name the vowel classes.
-  claim every symbol in result { symbol is not 0x41..=0x5a }
+  claim every symbol in result { not is_class(symbol) }
 
   var folded = List<Symbol>(), mode = Mode.small
   for at, symbol in text {
@@ -89,14 +89,14 @@ fn to_small(symbol: Symbol) -> Symbol {
   if symbol == of_char('I') { return of_char('ı') }
   if symbol == of_char('İ') { return of_char('i') }
   if symbol == of_char('Ğ') or symbol == of_char('Ş') { return symbol + 1 }
-  if symbol is 0x41..=0x5a | 0xc0..=0xd6 | 0xd8..=0xde { symbol + 0x20 } else { symbol }
+  if symbol is 'A'..='Z' | 'À'..='Ö' | 'Ø'..='Þ' { symbol + 0x20 } else { symbol }
 }
 
 fn to_capital(symbol: Symbol) -> Symbol {
   if symbol == of_char('ı') { return of_char('I') }
   if symbol == of_char('i') { return of_char('İ') }
   if symbol == of_char('ğ') or symbol == of_char('ş') { return symbol - 1 }
-  if symbol is 0x61..=0x7a | 0xe0..=0xf6 | 0xf8..=0xfe { symbol - 0x20 } else { symbol }
+  if symbol is 'a'..='z' | 'à'..='ö' | 'ø'..='þ' { symbol - 0x20 } else { symbol }
 }
 
 pub spec fn in_small_letters(text: [Symbol]) -> [Symbol] { text.map(symbol => to_small(symbol)) }

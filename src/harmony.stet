@@ -3,12 +3,13 @@
 // as it is, so saatler becomes saAtler.
 part proofs/marks
 
-import ./symbols { Symbol, ends_word, first_mark, letter_limit, unmarked }
+import ./symbols {
+  Symbol, ends_word, first_class, first_mark, is_class, last_class, letter_limit, unmarked,
+}
 import ./versions { Version }
 
-// A class is named by a capital from A to Z, which no text has once its capitals are folded.
-pub type Class = u32 where 0x41 <= it <= 0x5a
-pub type Vowel = u32 where 0x5a < it < letter_limit
+pub type Class = u32 where first_class <= it <= last_class
+pub type Vowel = u32 where last_class < it < letter_limit
 
 // After the vowel `previous`, `class` is written as `vowel`.
 pub data Rule { class: Class, previous: Vowel, vowel: Vowel }
@@ -58,7 +59,7 @@ pub fn Harmony.overlaps(self, rule: Rule) -> Bool {
 pub fn Harmony.rules(self) -> List<Rule> { @rules_after.flatten() }
 
 pub fn Harmony.fold(self, text: [Symbol]) -> List<Symbol> {
-  proved require every symbol in text { symbol is not 0x41..=0x5a }
+  proved require every symbol in text { not is_class(symbol) }
 
   claim @unfolded(result) == text
   claim @folds(text, result)
@@ -91,7 +92,7 @@ pub fn Harmony.unfold(self, folded: [Symbol]) -> List<Symbol> {
 }
 
 fn Harmony.fold_symbol(self, previous: Symbol, symbol: Symbol) -> Symbol {
-  claim symbol is 0x41..=0x5a or @unfold_symbol(previous, result) == symbol
+  claim is_class(symbol) or @unfold_symbol(previous, result) == symbol
   claim @folds_to(previous, symbol, result)
 
   for rule in @rules_for(previous) {
@@ -184,8 +185,8 @@ pub spec fn Harmony.are_alike(self, a: [Symbol], i: Int, b: [Symbol], j: Int) ->
 // Endings that differ only by harmony fold to the same symbols, whatever comes before them.
 pub proof fn endings_fold_alike(classes: Harmony, a: [Symbol], b: [Symbol], size: Int) {
   require classes.is_unambiguous(), 0 <= size <= min(a.size, b.size)
-  require every symbol in a { symbol is not 0x41..=0x5a }
-  require every symbol in b { symbol is not 0x41..=0x5a }
+  require every symbol in a { not is_class(symbol) }
+  require every symbol in b { not is_class(symbol) }
   require every at in 0..size {
     classes.are_alike(a, a.size - size + at, b, b.size - size + at)
   }

@@ -10,6 +10,10 @@ pub const symbol_count = first_mark + 3
 // The alphabets end here, and punctuation and signs begin.
 pub const letter_limit = 0x2000
 
+// A vowel class is named by a capital from A to Z, which no text has once its capitals are folded.
+pub const first_class = 0x41
+pub const last_class = 0x5a
+
 pub fn from_bytes(bytes: [u8]) -> List<Symbol> {
   claim bytes_of(result) == bytes
   claim every symbol in result { symbol < first_mark }
@@ -68,6 +72,8 @@ spec fn symbol_bytes(symbol: Symbol) -> [u8] {
 pub spec fn unmarked(symbols: [Symbol]) -> [Symbol] {
   symbols.filter(symbol => symbol < first_mark)
 }
+
+pub spec fn is_class(symbol: Symbol) -> Bool { first_class <= symbol <= last_class }
 
 pub fn of_char(char: Char) -> Symbol { u32(Int(char)) }
 
