@@ -21,6 +21,11 @@ const number_size = 5
 const header_size = 26
 const place_size = 2 * number_size + checksum.size
 
+// What a file takes besides its records' own bytes. Only claims use these, and they aren't worked
+// out from the sizes above, so that a change to the layout breaks a proof.
+pub const bytes_per_book = 52    // the header's 26, twice
+pub const bytes_per_record = 18  // its place's 14, and its checksum's 4
+
 type Number = Int where 0 <= it < 1 << (8 * number_size)
 
 data Header { model_id: u32, book_id: u32, count: Number, file_size: Number }
@@ -34,7 +39,7 @@ pub table Unreadable | message: Str {
 
 pub fn write(records: [List<u8>], model_id: u32) -> List<u8> {
   claim is_laid_out(result, records, model_id)
-  claim result.size == 52 + records.sum(record => record.size + 18)
+  claim result.size == bytes_per_book + records.sum(record => record.size + bytes_per_record)
 
   first_start = place_at(records.size)
   header = Header {

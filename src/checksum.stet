@@ -1,4 +1,5 @@
-// Both kinds of file end with a CRC-32 of the rest, lowest byte first.
+// Seals bytes by ending them with their CRC-32, lowest byte first. A model and a packed poem are
+// each sealed whole, and a book part by part.
 must not panic
 
 import crc { Crc }

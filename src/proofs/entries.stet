@@ -170,8 +170,10 @@ proof fn all_but_one_are_found(
   prove are_apart(all_but(entries, missing))
 }
 
+// The size of a book. Each record is a name, a zero byte and a body.
 spec fn size_of(entries: [Entry]) -> Int {
-  52 + entries.sum(entry => entry.name.size + entry.body.size + 19)
+  book_file.bytes_per_book
+    + entries.sum(entry => entry.name.size + 1 + entry.body.size + book_file.bytes_per_record)
 }
 
 proof fn only_one_order(a: [Entry], b: [Entry]) {
