@@ -13,6 +13,7 @@ version in the model file's first four bytes, and a folder of its own here.
 | large | counts over 65,536, followers that reach the cap on their weight, a full alphabet and a piece of 80 letters | pieces in and out of their usual order |
 | finnish | three vowel classes that aren't the built-in ones | vowels that harmony passes over |
 | hungarian, in v1/ only | two classes that overlap | one ending as two pieces, and a word that changes case |
+| small, in v1/ only | a handful of pieces | known and unknown words, with capitals |
 | blank | no pieces at all | only spelling |
 
 books/ has a book in the format SLB1 for each version's folk model, with four of that model's poems.

@@ -1,4 +1,3 @@
-import codec
 import ./fixtures { model_of, sample_poems, saved_file }
 
 fn saved_model(poems: [Text]) -> SavedModel { model_file.read(model_file.write(model_of(poems))) }
@@ -72,17 +71,6 @@ test "a forged body with a good checksum doesn't crash or hang" (body: List<u8>)
   _ = unpack(saved, checksum.seal(body, saved.id)) catch _ { return }
 }
 
-// If this fails, files that people already have can't be read. Give the new format a new version.
-test "files from version 1 can still be read" {
-  model = "U0xWMUX8bXbtySymP5UBS8XaoWEozCWv3j7DlL5hIfo/e7K1hYIqXC5Q4c5s/Y+zVVLC8R459eaH/G3U"
-    + "VaaVtbbvkrx98tZNJWN3NcDgC9dDUvQ06ArCstow2rPqA6TdfxkjniLUdGiXWCSNkiw5s2rmItyxAyej"
-    + "snGkb+NuSzhFW7FpnYwPu4/9"
-  packed = codec.from_base64("/TbZM/JCtmPIyjSqjJnpWSdNusnQwggCpE8morg=") else panic("it's base64")
-  saved = model_file.read(codec.from_base64(model) else panic("it's base64"))
-  expect packed[0] != stored_mark
-  expect unpack(saved, packed) == "Güller, GÜL yapraklar yol.\nÇiçekler kaller yollar!".bytes
-}
-
 // golden/README.md says what each one covers.
 const saved_in_both_versions: List<(Text, Text)> = [
   ("folk", "harmony"),
@@ -97,7 +85,7 @@ const saved_in_both_versions: List<(Text, Text)> = [
 ]
 
 test "saved poems from version 1 come back, whichever part of the format they use" {
-  (model, poem) = each(saved_in_both_versions + [("hungarian", "overlap")])
+  (model, poem) = each(saved_in_both_versions + [("hungarian", "overlap"), ("small", "words")])
   check_saved_poem("v1/{model}", poem)
 }
 
@@ -106,6 +94,7 @@ test "saved poems from version 2 come back, whichever part of the format they us
   check_saved_poem("v2/{model}", poem)
 }
 
+// If this fails, files that people already have can't be read. Give the new format a new version.
 fn check_saved_poem(model: Str, poem: Str) {
   saved = model_file.read(saved_file("{model}.model"))
   packed = saved_file("{model}.{poem}.verse")

@@ -1,0 +1,2 @@
+Güller, GÜL yapraklar yol.
+Çiçekler kaller yollar!
