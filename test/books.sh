@@ -1,19 +1,10 @@
 #!/bin/sh
 # Tries the built program, $PROGRAM, on real links and pipes, and on a book of 50,000 poems.
 set -eu
+. "$(dirname "$0")/helpers.sh"
 
 poems=$(dirname "$0")/../poems
 "$PROGRAM" learn -o model "$poems"/samples/*.txt
-
-# Usage: refused CODE WORDS ARGUMENTS...
-refused() {
-  expected=$1 words=$2 code=0
-  shift 2
-  "$PROGRAM" "$@" -m model > out 2> err || code=$?
-  test "$code" = "$expected"
-  test ! -s out
-  grep -q "$words" err
-}
 
 # A link is followed if it's given by itself, passed over if it's hidden, and otherwise refused.
 mkdir -p few/below
@@ -25,20 +16,18 @@ grep -q 'passed over ".link"' err
 test "$("$PROGRAM" list few.book -m model)" = "$(printf '92\tmani.txt')"
 for make in 'ln -s ../mani.txt' 'ln -s ..' 'ln -s nowhere' mkfifo; do
   $make few/below/odd
-  refused 2 below/odd bind -o odd.book few
+  refused 2 below/odd bind -m model -o odd.book few
   test ! -e odd.book
   rm few/below/odd
 done
 
 # If bind can't say what it passed over, it writes no book.
-code=0
-"$PROGRAM" bind -m model -o unsaid.book few 2> /dev/full || code=$?
-test "$code" = 2
+exits_with 2 bind -m model -o unsaid.book few 2> /dev/full
 test ! -e unsaid.book
 
 mkdir empty
 ln -s nowhere dangling
-for folder in empty dangling linked; do refused 2 exists unbind few.book -o "$folder"; done
+for folder in empty dangling linked; do refused 2 exists unbind few.book -m model -o "$folder"; done
 rmdir empty
 test ! -e nowhere
 
@@ -61,7 +50,7 @@ END {
 "$PROGRAM" bind -m model -o many.book many
 test "$("$PROGRAM" list many.book -m model | wc -l)" -eq 50000
 "$PROGRAM" read many.book 49/şiir-49999.txt -m model | cmp - many/49/şiir-49999.txt
-refused 2 'no poem' read many.book 49/şiir-0.txt
+refused 2 'no poem' read many.book 49/şiir-0.txt -m model
 "$PROGRAM" read many.book şiir-49999 -m model | cmp - many/49/şiir-49999.txt
 "$PROGRAM" read many.book "$(printf 's\314\247iir-49999')" -m model | cmp - many/49/şiir-49999.txt
 
@@ -69,7 +58,7 @@ refused 2 'no poem' read many.book 49/şiir-0.txt
 mkdir -p $(seq -f alike/%g 1000)
 for folder in alike/*; do : > "$folder/gel.txt"; done
 "$PROGRAM" bind -m model -o alike.book alike
-refused 2 ambiguous read alike.book gel
+refused 2 ambiguous read alike.book gel -m model
 test "$(tail -n +2 err)" = "$("$PROGRAM" list alike.book -m model | cut -f 2)"
 
 old=$(dirname "$0")/../golden/v1/folk.model

@@ -2,26 +2,20 @@
 # Tries the built program, $PROGRAM, with each way of taking its inputs from a real pipe. One input
 # may come from there, and gives what its file would. Two are refused, and nothing is read.
 set -eu
+. "$(dirname "$0")/helpers.sh"
 
 poems=$(dirname "$0")/../poems
 "$PROGRAM" learn -o model "$poems"/samples/*.txt > /dev/null
 cp "$poems/mani.txt" poem
 "$PROGRAM" pack -m model poem -o packed
 
-# Usage: refused OPTION PIPED ARGUMENTS...
-refused() {
-  option=$1 piped=$2
-  shift 2
-  cat "$piped" | {
-    code=0
-    "$PROGRAM" "$@" -o new > out 2> err || code=$?
-    test "$code" = 2 || { echo "verse $* exited with $code"; exit 1; }
-    cmp - "$piped"
-  }
-
-  test ! -s out
+# Usage: leaves_unread PIPED WORDS ARGUMENTS...
+# With the file PIPED on a pipe, the command is refused, reads none of it, and doesn't write new.
+leaves_unread() {
+  piped=$1
+  shift
+  cat "$piped" | { refused 2 "$@"; cmp - "$piped"; }
   test ! -e new
-  grep -q -e "$option " err
 }
 
 for command in pack unpack split; do
@@ -31,7 +25,9 @@ for command in pack unpack split; do
     cat "$input" | "$PROGRAM" "$command" -m model $poem | cmp - expected
     for model in /dev/stdin /dev/fd/0; do
       cat model | "$PROGRAM" "$command" -m "$model" "$input" | cmp - expected
-      refused --model model "$command" -m "$model" $poem
+      for out in '' '-o new'; do
+        leaves_unread model "--model $model " "$command" -m "$model" $poem $out
+      done
     done
   done
 done
@@ -45,10 +41,11 @@ cat model | "$PROGRAM" bind -m /dev/stdin -o piped.book poem
 cmp book piped.book
 echo 'A: a after a' > vowels
 for stdin in /dev/stdin /dev/fd/0; do
-  refused --model model bind -m "$stdin" poem /dev/stdin
-  refused --from book bind -m model --from "$stdin" /dev/stdin
-  refused --from-model model bind -m model --from book --from-model /dev/stdin "$stdin"
-  refused --vowels vowels learn --vowels /dev/stdin poem "$stdin"
+  leaves_unread model '--model ' bind -o new -m "$stdin" poem /dev/stdin
+  leaves_unread book '--from ' bind -o new -m model --from "$stdin" /dev/stdin
+  leaves_unread model '--from-model ' bind -o new -m model --from book \
+    --from-model /dev/stdin "$stdin"
+  leaves_unread vowels '--vowels ' learn -o new --vowels /dev/stdin poem "$stdin"
 done
 
 "$PROGRAM" learn --vowels vowels -o plain.model poem > expected

@@ -1,6 +1,7 @@
 #!/bin/sh
 # Gives the built program, $PROGRAM, samples whose model would list over 4,000,000 followers.
 set -eu
+. "$(dirname "$0")/helpers.sh"
 
 # There are 10,000 words and 10,000 gaps, which are numbers. Each comes before 205 of the other
 # kind, four times over, which is often enough for all 4,100,000 pairs to be worth listing.
@@ -13,9 +14,5 @@ BEGIN {
     for (n = 0; n < 10000; n++) printf "%s%d", words[n], (n + shift) % 10000
 }' > sample
 
-code=0
-"$PROGRAM" learn -o model sample sample sample sample > out 2> err || code=$?
-test "$code" = 1
-test ! -s out
+refused 1 'too large' learn -o model sample sample sample sample
 test ! -e model
-grep -q 'too large' err
