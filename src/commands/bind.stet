@@ -63,8 +63,8 @@ fn carry_over(options: BindOptions, saved: SavedModel) -> List<Entry> {
   entries
 }
 
-// A file or a hidden folder that's among POEMS, or below one of them. `name` is what a book would
-// call it, and `label` is what a message does.
+// Something that's among POEMS, or below a folder there. `name` is what a book would call it, and
+// `label` is what a message calls it.
 data Found { kind: FoundKind, path: Path, name: Text, label: Text }
 type FoundKind = poem | hidden | special
 

@@ -4,10 +4,8 @@ part of main
 
 fn check_stdin(command: Command) {
   match command {
-    :pack(poem, options) | :unpack(poem, options) | :split(poem, options) => if comes_from_stdin(
-      poem
-    ) {
-      refuse_stdin("--model", options.model)
+    :pack(poem, options) | :unpack(poem, options) | :split(poem, options) => {
+      if comes_from_stdin(poem) { refuse_stdin("--model", options.model) }
     }
     :learn(poems, options) => if poems.any(is_stdin) { refuse_stdin("--vowels", options.vowels) }
     :bind(poems, options) => if poems.any(is_stdin) {
